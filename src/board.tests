@@ -1,0 +1,73 @@
+import random
+import ./game { Game }
+import ./helpers { cross, drawn }
+
+// Plays at random on a Board and a Game together, and compares their moves at every turn.
+fn check_against_scratch(puzzle: Puzzle, seed: Int, max_length: Size) {
+  var board = Board(puzzle), plain = Game(puzzle), rng = random.new(seed)
+  for _ in 0..=max_length {
+    expected = plain.legal_moves().filter(move => board.has_room(move.line))
+    expect board.moves.size == expected.size
+    expect Set.of(board.moves.map(id => board.describe(id))) == expected
+
+    id = rng.choice(board.moves) else return
+    plain.play(board.describe(id))
+    board.play(id)
+  }
+}
+
+fn Board.has_room(self, line: Line) -> Bool {
+  [line.point(0), line.point(@line_length - 1)].all(end => {
+    0 <= end.x + @margin.x < 64 and 0 <= end.y + @margin.y < 64
+  })
+}
+
+test "the move list is the one from scratch, through whole games on the cross" {
+  check_against_scratch(cross(each(4, 5, 6), each(true, false)), each(1, 2), 200)
+}
+
+type ShortLine = Int where 2 <= it <= 6
+type Corner = top_left | top_right | bottom_left | bottom_right | middle
+
+// Two dots in opposite corners stop the patch from being centered, so its lines meet the edges.
+test "the move list is the one from scratch, on any patch of dots" (
+  line_length: ShortLine,
+  lines_may_touch: Bool,
+  corner: Corner,
+  seed: Int,
+) {
+  (left, top) = match corner {
+    :top_left => (0, 0)
+    :top_right => (58, 0)
+    :bottom_left => (0, 58)
+    :bottom_right => (58, 58)
+    :middle => (29, 29)
+  }
+
+  var dots: List<Point> = [Point { x: 0, y: 0 }, Point { x: 63, y: 63 }], rng = random.new(seed)
+  for _ in 0..7 * line_length {
+    dots.push(Point { x: left + rng.below(6), y: top + rng.below(6) })
+  }
+
+  check_against_scratch(Puzzle(dots, line_length, lines_may_touch), seed, 6)
+}
+
+test "no line wraps from the bottom of the paper to the top" {
+  drawing =
+    each(" o\n  o{"\n".repeat(62)}o", "  o\n o{"\n".repeat(62)}   o", "o\no{"\n".repeat(62)}o")
+  check_against_scratch(drawn(drawing, each(3, 4)), 1, 3)
+}
+
+test "a line can span the paper" {
+  puzzle = drawn("oo.{"o".repeat(61)}", 64, each(true, false))
+  expect Board(puzzle).moves.size == 1
+  check_against_scratch(puzzle, 1, 2)
+}
+
+test "restoring a board undoes its moves" {
+  start = Board(cross(5))
+  var board = copy start
+  for _ in 0..10 { board.play(board.moves[0]) }
+  board.restore(start)
+  expect board == start
+}

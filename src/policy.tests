@@ -1,0 +1,80 @@
+import ./helpers { cross, drawn }
+import ./puzzle { Puzzle }
+
+fn new_player(puzzle: Puzzle, seed: Int) -> Player { Player(Board(puzzle), random.new(seed)) }
+
+fn Player.next_playout(edit self, policy: Policy) -> Playout {
+  var playout = Playout()
+  @play(policy, edit playout)
+  playout
+}
+
+// Rosin's adaptation as he published it, on logarithms, and by replaying the game.
+fn plain_adapt(logs: Map<LineId, F64>, opening: Board, moves: [LineId]) -> Map<LineId, F64> {
+  var adapted = copy logs, board = copy opening
+  for move in moves {
+    adapted.get_or_insert(move, 0.0) += 1.0
+    var total = 0.0
+    for id in board.moves { total += (logs.get(id) else 0.0).exp() }
+    for id in board.moves {
+      adapted.get_or_insert(id, 0.0) -= (logs.get(id) else 0.0).exp() / total
+    }
+
+    board.play(move)
+  }
+
+  adapted
+}
+
+test "a playout makes legal moves until there are none" (seed: Int, lines_may_touch: Bool) {
+  var player = new_player(cross(4, lines_may_touch), seed), board = copy player.opening
+  for move in player.next_playout(Policy.uniform()).moves {
+    expect board.moves.has(move)
+    board.play(move)
+  }
+
+  expect board.moves.is_empty()
+}
+
+test "moves are chosen in proportion to their weights" {
+  var player = new_player(drawn("ooo.ooo", 4), 1), policy = Policy.uniform()
+  options = copy player.opening.moves
+  expect options.size == 6
+  for index, id in options { policy.weights[Int(id)] = F64(index + 1) }
+
+  var counts = Map<LineId, Int>()
+  for _ in 0..21_000 { counts.increment(player.next_playout(policy).moves[0]) }
+
+  // 300 is over four standard deviations.
+  for index, id in options {
+    expect ((counts.get(id) else 0) - 1000 * (index + 1)).abs() < 300
+  }
+}
+
+test "adapting agrees with the published algorithm" {
+  var player = new_player(cross(each(4, 5), each(true, false)), 1), policy = Policy.uniform()
+  var logs = Map<LineId, F64>()
+  for _ in 0..8 {
+    playout = player.next_playout(policy)
+    player.adapt(edit policy, playout)
+    logs = plain_adapt(logs, player.opening, playout.moves)
+  }
+
+  for id, weight in policy.weights[..] {
+    expect (weight.ln() - (logs.get(LineId(id)) else 0.0)).abs() < 1e-9
+  }
+}
+
+test "weights at their limits stay usable" {
+  var player = new_player(cross(5), 1), policy = Policy.uniform()
+  for id, edit weight in policy.weights[..] {
+    weight = if id % 3 == 0 { max_weight } else { min_weight }
+  }
+
+  for _ in 0..5 {
+    player.adapt(edit policy, player.next_playout(Policy.uniform()))
+    expect player.next_playout(policy).length() >= 20  // No game on this cross is shorter.
+  }
+
+  expect policy.weights[..].all(weight => min_weight <= weight <= max_weight)
+}

@@ -46,3 +46,41 @@ test "show refuses a record that's false, damaged or missing" with scenarios {
     expect run_command("show gone") == failure(2, `"gone": no such file or folder`)
   })
 }
+
+test "hunt draws the best game for the dots and rules that it's given" with scenarios {
+  with_tool(() => {
+    write_file("dots", "o.ooo.o")
+    hunt = "hunt --start dots --line 4 --playouts 20 --searches 2 --seed 1"
+    expect run_command(hunt) == CommandResult {
+      stdout: " o---2---o---o---o---1---o\n\n2 moves, with touching lines of 4 dots\n",
+      stderr: "hunting with --seed 1 --searches 2\n"
+        + "    0.0s  found a game of 2 moves\n"
+        + "    0.0s  stopped after 40 playouts\n",
+    }
+
+    expect run_command("{hunt} --disjoint").stdout
+      .ends_with("\n1 move, with disjoint lines of 4 dots\n")
+  })
+}
+
+test "a seed repeats a hunt" with scenarios {
+  with_tool(() => {
+    hunt = "hunt --playouts 5 --searches 2 --seed"
+    expect run_command("{hunt} 1").stdout == run_command("{hunt} 1").stdout
+    expect run_command("{hunt} 1").stdout != run_command("{hunt} 2").stdout
+  })
+}
+
+test "hunt refuses a puzzle that it can't play" with scenarios {
+  with_tool(() => {
+    write_file("dots", "oo\no*")
+    expect run_command("hunt --start dots")
+      == failure(2, "dots: line 2: draw a dot as o, and a gap as a period or a space")
+    expect run_command("hunt --start gone") == failure(2, `"gone": no such file or folder`)
+    expect run_command("hunt --line 24")
+      == failure(2, "the cross for lines of 24 is too large, so give a --start")
+    for option in ["line 1", "line 65", "levels 0", "iterations 0", "searches 0", "playouts 0"] {
+      expect run_command("hunt --{option}").exit_code == 2
+    }
+  })
+}

@@ -1,0 +1,94 @@
+// Nested rollout policy adaptation (Rosin, 2011).
+//
+// A level runs the level below it many times, each with a copy of its policy, and after each run
+// adapts that policy toward the best game that it has seen. The lowest level runs playouts. The
+// recursion is kept in a list here, so that a search can pause after any playout.
+import random { Rng }
+import ./board { Board, LineId }
+import ./game { Game }
+import ./policy { Player, Playout, Policy }
+import ./puzzle { Puzzle }
+
+pub type LevelCount = u8 where it >= 1
+pub type Iterations = Int where it >= 1
+
+// Work is counted in moves that were weighed. This stands for a level's fixed costs, such as
+// copying a policy, so that even a search of empty games is seen to take time.
+const work_per_level = 200
+
+type Level { policy: Policy, best: Playout, runs: Int }
+
+pub type Search {
+  puzzle: Puzzle,
+  iterations: Iterations,
+  player: Player,
+  levels: List<Level>,  // The lowest comes first.
+  latest: Playout,      // The game that's being passed up to a level.
+  best_moves: List<LineId>,
+  pub readonly playout_count: Int,
+}
+
+pub fn Search.new(puzzle: Puzzle, levels: LevelCount, iterations: Iterations, rng: Rng) -> Search {
+  Search {
+    puzzle,
+    iterations,
+    player: Player(Board(puzzle), rng),
+    levels: List.filled_by(levels, _ => Level {
+      policy: Policy.uniform(),
+      best: Playout(),
+      runs: 0,
+    }),
+    latest: Playout(),
+    best_moves: [],
+    playout_count: 0,
+  }
+}
+
+pub fn Search.best_length(self) -> Size { @best_moves.size }
+
+// Returns the longest game so far, after checking each of its moves against the plain rules.
+pub fn Search.best_game(self) -> Game {
+  var board = copy @player.opening, played = Game(@puzzle)
+  for id in @best_moves {
+    played.play(board.describe(id)) catch _ { panic("the search made an illegal move") }
+    board.play(id)
+  }
+
+  played
+}
+
+// Runs one playout, and learns from it. Returns a measure of the work that this took.
+pub fn Search.step(edit self) -> Int {
+  @player.play(@levels[0].policy, edit @latest)
+  @playout_count += 1
+  if @latest.length() > @best_moves.size { @best_moves = @latest.moves }
+  work = @latest.work()
+
+  for height in 0..@levels.size {
+    edit level = @levels[height]
+
+    // Accepting a tie lets the search drift among games of the same length.
+    if level.runs == 0 or @latest.length() >= level.best.length() {
+      swap(edit level.best, edit @latest)
+    }
+
+    level.runs += 1
+    if level.runs < @iterations {
+      @player.adapt(edit level.policy, level.best)
+      pass_down(@levels[height].policy, edit @levels[..height])
+      return work + (height + 1) * work_per_level
+    }
+
+    // This level has finished, so its best game is the result of one run of the level above.
+    swap(edit level.best, edit @latest)
+    level.runs = 0
+  }
+
+  // The top level has finished too, so the search starts afresh.
+  for edit level in @levels { level.policy = Policy.uniform() }
+  work + @levels.size * work_per_level
+}
+
+fn pass_down(policy: Policy, edit levels: [Level]) {
+  for edit level in levels { level.policy.copy_from(policy) }
+}

@@ -13,6 +13,9 @@ import ./search { Iterations, LevelCount }
 
 const default_time = 10s
 
+// Nothing can write a file without first comparing its game with the one that's there.
+claim never uses files except [files.read, record.offer]
+
 // Hunts for long games of Morpion Solitaire.
 data Options { command: Command }
 
@@ -24,6 +27,7 @@ data HuntOptions {
   start: cli.File?,  // a drawing of the starting dots, with o for a dot; a cross if there's none
   line: LineLength = 5,  // the number of dots on a line
   disjoint: Bool,  // don't let lines that run the same way share an endpoint
+  record: cli.File?,  // keep the longest game in this file, from one hunt to the next
   time: Duration?,  // stop after this long, as in 90s or 2h; 10s unless --playouts is given
   playouts: PlayoutLimit?,  // stop each search after N random games
   levels: LevelCount = 4,  // how deeply the search is nested
@@ -64,18 +68,34 @@ fn plan_hunt(options: HuntOptions) -> Plan {
 }
 
 fn run_hunt(options: HuntOptions) {
+  chosen = read_puzzle(options)
+
+  // Offering an empty game finds out whether the record can be used, before any time is spent.
+  var best = keep_record(options.record, Game(chosen))
+  if best.length() > 0 {
+    io.print_error("the record to beat is {count_moves(best.length())}")
+  }
+
   plan = plan_hunt(options)
   time_limit = options.time else if options.playouts is none { default_time } else { forever }
-  var hunt = Hunt(read_puzzle(options), plan), best_length: Size? = none
   io.print_error("hunting with --seed {plan.seed} --searches {plan.searches}")
 
+  var hunt = Hunt(chosen, plan), found_length = 0
   started = Clock.monotonic()
   loop {
     hunt.run_round()
     elapsed = Clock.monotonic() - started
-    if hunt.best_length() != best_length {
-      best_length = hunt.best_length()
-      report_progress(elapsed, "found a game of {hunt.best_length().with_noun("move", "moves")}")
+    if hunt.best_length() > found_length {
+      found_length = hunt.best_length()
+      report_progress(elapsed, "found a game of {count_moves(found_length)}")
+    }
+
+    if found_length > best.length() {
+      found = hunt.best_game()
+      best = keep_record(options.record, found) catch failure {
+        print_game(found)  // It couldn't be saved, so this is its only copy.
+        fail failure
+      }
     }
 
     if hunt.is_finished() or elapsed >= time_limit {
@@ -84,8 +104,21 @@ fn run_hunt(options: HuntOptions) {
     }
   }
 
-  print_game(hunt.best_game())
+  print_game(best)
 }
+
+// Returns the longer of this game and the saved one, if there's a record file.
+fn keep_record(file: cli.File?, found: Game) -> Game {
+  path = file?.path() else return found
+  record.offer(path, found) catch e {
+    match e {
+      record.RecordError(problem) => fail Failure.bad_record("{path.display()}: {problem}")
+      io.Error(problem) => fail Failure.cannot_run("{problem}")
+    }
+  }
+}
+
+fn count_moves(count: Int) -> Text { count.with_noun("move", "moves") }
 
 fn report_progress(elapsed: Duration, message: Str) {
   io.print_error("{elapsed.float_seconds().to_fixed(1).pad_start(7)}s  {message}")
@@ -103,12 +136,12 @@ fn show(path: Path) {
 fn print_game(played: Game) {
   Console.print(diagram.draw(played))
   touching = if played.puzzle.lines_may_touch { "touching" } else { "disjoint" }
-  moves = played.length().with_noun("move", "moves")
+  moves = count_moves(played.length())
   Console.print("{moves}, with {touching} lines of {played.puzzle.line_length} dots")
 
   left = played.legal_moves().size
   if left > 0 {
-    Console.print("The game could go on: it has {left.with_noun("move", "moves")} open.")
+    Console.print("The game could go on: it has {count_moves(left)} open.")
   }
 }
 

@@ -1,5 +1,6 @@
 // These tests run the real main on a simulated machine.
-import server/scenarios { CommandResult, run_command, write_file }
+import server/scenarios { CommandResult, check_all_or_nothing, check_concurrent }
+import server/scenarios { read_file, run_command, write_file }
 
 // One move on a row of three dots, which leaves no other.
 const row_record = `{"length":1,"puzzle":{"line_length":4,"lines_may_touch":false,"start":[`
@@ -82,5 +83,66 @@ test "hunt refuses a puzzle that it can't play" with scenarios {
     for option in ["line 1", "line 65", "levels 0", "iterations 0", "searches 0", "playouts 0"] {
       expect run_command("hunt --{option}").exit_code == 2
     }
+  })
+}
+
+// Each of these plays one random game on the small cross, and keeps its record in the same file.
+table Attempt | seed: Int | length: Int {
+  short       | 3         | 20
+  medium      | 1         | 24
+  also_medium | 4         | 24
+  long        | 6         | 26
+}
+
+fn Attempt.command(self) -> Text {
+  "hunt --line 4 --disjoint --playouts 1 --searches 1 --seed {@seed} --record best"
+}
+
+test "the record only gets longer, and each hunt draws it" (attempts: List<Attempt>)
+    with scenarios {
+  with_tool(() => {
+    var longest = 0
+    for attempt in attempts.first_items(4) {
+      before = read_file("best")
+      result = run_command(attempt.command())
+      expect (read_file("best") != before) == (attempt.length > longest)
+      longest = max(longest, attempt.length)
+      expect result.stdout.ends_with("\n{longest} moves, with disjoint lines of 4 dots\n")
+      expect run_command("show best") == CommandResult { stdout: result.stdout }
+    }
+  })
+}
+
+test "hunt leaves alone a file that it can't compare with" with scenarios {
+  with_tool(() => {
+    hunt = "hunt --start dots --playouts 1 --record row.json"
+    other_puzzle = failure(1, "row.json: it's the record for other starting dots or rules")
+    write_file("dots", "oooo")
+    expect run_command("{hunt} --line 4 --disjoint") == other_puzzle
+    write_file("dots", "ooo")
+    expect run_command("{hunt} --line 4") == other_puzzle
+    expect run_command("{hunt} --line 3 --disjoint") == other_puzzle
+    expect read_file("row.json") == row_record
+
+    for damaged in ["", row_record[..50], row_record.replace("east", "south")] {
+      write_file("row.json", damaged)
+      expect run_command("{hunt} --line 4 --disjoint").exit_code == 1
+      expect read_file("row.json") == damaged
+    }
+  })
+}
+
+test "whatever fails, the record is the old one or the new one" with scenarios {
+  with_tool(() => {
+    expect run_command(Attempt.short.command()).exit_code == 0
+    check_all_or_nothing(Attempt.long.command(), reads: ["show best"])
+  })
+}
+
+test "two hunts at once keep the longer game" with scenarios {
+  (first, second) = each((Attempt.medium, Attempt.long), (Attempt.long, Attempt.medium))
+  with_tool(() => {
+    expect run_command(Attempt.short.command()).exit_code == 0
+    check_concurrent(first.command(), second.command(), reads: ["show best"])
   })
 }

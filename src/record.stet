@@ -1,4 +1,5 @@
 // A game as it's saved in a file. A file is only believed once its moves have been replayed.
+import io
 import json { Json }
 import ./game { Game, Move, Refusal }
 import ./puzzle { Puzzle }
@@ -11,6 +12,7 @@ pub type RecordError =
   | unreadable(json.Error)
   | wrong_length(stated: Size, listed: Size)
   | illegal_move(number: Int, Refusal)
+  | other_puzzle
 
 pub RecordError is Shown {
   fn text(self) -> LogLine {
@@ -18,11 +20,15 @@ pub RecordError is Shown {
       :unreadable(cause) => "it isn't a record: {cause}"
       :wrong_length(stated, listed) => "it states a length of {stated}, but lists {listed}"
       :illegal_move(number, refusal) => "move {number} is illegal: {refusal.message}"
+      :other_puzzle => "it's the record for other starting dots or rules"
     }
   }
 }
 
 pub fn Record.of(played: Game) -> Record {
+  claim result.puzzle == played.puzzle and result.moves == played.moves
+  claim result.length == result.moves.size and game.is_legal(result.puzzle, result.moves)
+
   Record { length: played.length(), puzzle: played.puzzle, moves: played.moves }
 }
 
@@ -44,4 +50,37 @@ pub fn Record.replay(self) -> Game {
   }
 
   replayed
+}
+
+// Returns the game that should hold the record. On a tie, that's the one that already does. A
+// record that can't be replayed or compared is an error, since replacing it might lose a longer
+// game.
+pub fn longer_game(saved: Record?, found: Game) -> Game {
+  claim if succeeds {
+    result.puzzle == found.puzzle and result.moves.size >= found.moves.size
+  }
+
+  claim if succeeds and saved is some(holder) {
+    result.puzzle == holder.puzzle
+      and result.moves.size >= holder.length
+      and (result.moves == holder.moves or result.moves.size > holder.moves.size)
+  }
+
+  holder = saved else return found
+  if holder.puzzle != found.puzzle { fail RecordError.other_puzzle }
+  held = holder.replay()
+  if found.length() > held.length() { found } else { held }
+}
+
+// Saves a game if it beats the record in the file, and returns the game that the file then holds.
+// The file is read again under a lock each time, because another hunt may have improved it.
+pub fn offer(path: Path, found: Game) -> Game {
+  var best = copy found
+  io.update(path, contents => {
+    saved = if contents is some(bytes) { some(Record.decode(bytes)) } else { none }
+    best = longer_game(saved, found)
+    Record.of(best).encode()
+  })
+
+  best
 }

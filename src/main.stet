@@ -3,6 +3,7 @@
 import cli
 import cores
 import io
+import sockets { SignalQueue }
 import system
 import ./diagram
 import ./game { Game }
@@ -67,9 +68,8 @@ fn plan_hunt(options: HuntOptions) -> Plan {
   }
 }
 
-fn run_hunt(options: HuntOptions) {
-  chosen = read_puzzle(options)
-
+// A signal ends the hunt early, just as its time limit would.
+fn run_hunt(chosen: Puzzle, options: HuntOptions, signals: SignalQueue) {
   // Offering an empty game finds out whether the record can be used, before any time is spent.
   var best = keep_record(options.record, Game(chosen))
   if best.length() > 0 {
@@ -98,7 +98,7 @@ fn run_hunt(options: HuntOptions) {
       }
     }
 
-    if hunt.is_finished() or elapsed >= time_limit {
+    if hunt.is_finished() or elapsed >= time_limit or signals.next(wait: 0s) is not none {
       report_progress(elapsed, "stopped after {hunt.playout_count().with_commas()} playouts")
       break
     }
@@ -147,7 +147,10 @@ fn print_game(played: Game) {
 
 fn run(command: Command) {
   match command {
-    :hunt(options) => run_hunt(options)
+    :hunt(options) => {
+      chosen = read_puzzle(options)
+      sockets.receive_signals([:int, :term], signals => run_hunt(chosen, options, signals))
+    }
     :show(file) => show(file.path())
   }
 }

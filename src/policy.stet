@@ -6,6 +6,9 @@ import ./board { Board, LineId, line_count }
 const min_weight = 1e-100
 const max_weight = 1e100
 
+// This makes the learning rate 1.
+const played_factor = F64(1).exp()
+
 // A legal move is chosen in proportion to its weight. The usual description keeps the logarithms,
 // but this way a playout never has to call exp.
 pub type Policy { weights: Box<[F64; line_count]> }
@@ -23,8 +26,9 @@ pub type Player {
   board: Board,
   rng: Rng,
   running_totals: Box<[F64; line_count]>,
-  gradient: Box<[F64; line_count]>,  // All zeros between calls.
-  seen: List<LineId>,
+  scale_sums: Box<[F64; line_count]>,  // All zeros between calls.
+  seen: Box<[LineId; line_count + 1]>,
+  factors: Box<[F64; line_count]>,
 }
 
 pub fn Policy.uniform() -> Policy { Policy { weights: Box.of([1.0; line_count]) } }
@@ -44,8 +48,9 @@ pub fn Player.new(take opening: Board, rng: Rng) -> Player {
     opening,
     rng,
     running_totals: Box.of([0.0; line_count]),
-    gradient: Box.of([0.0; line_count]),
-    seen: [],
+    scale_sums: Box.of([0.0; line_count]),
+    seen: Box.of([LineId(0); line_count + 1]),
+    factors: Box.of([0.0; line_count]),
   }
 }
 
@@ -76,25 +81,35 @@ pub simd fn Player.play(edit self, policy: Policy, edit playout: Playout) {
 // Moves the policy toward a game. At each turn, the logarithm of the played move's weight goes up
 // by 1, and that of each legal move goes down by its chance under the policy as it was.
 pub simd fn Player.adapt(edit self, edit policy: Policy, toward: Playout) {
-  @seen.clear()
-  var start = 0
+  // A move's chances over all its turns add up to its weight times the sum of those turns' scales.
+  var start = 0, seen_count = 0
   for end in toward.turn_ends {
     options = toward.options[start..end]
     var total = 0.0
     for id in options { total += policy.weights[Int(id)] }
     scale = 1.0 / total
     for id in options {
-      if @gradient[Int(id)] == 0.0 { @seen.push(id) }
-      @gradient[Int(id)] -= policy.weights[Int(id)] * scale
+      // This lists each move the first time that it comes up, without a branch.
+      @seen[seen_count] = id
+      seen_count += Int(@scale_sums[Int(id)] == 0.0)
+      @scale_sums[Int(id)] += scale
     }
 
     start = end
   }
 
-  for id in toward.moves { @gradient[Int(id)] += 1.0 }
-  for id in @seen {
+  seen = @seen[..seen_count]
+  edit factors = @factors[..seen_count]
+  for index, id in seen {
+    factors[index] = -policy.weights[Int(id)] * replace(edit @scale_sums[Int(id)], 0.0)
+  }
+
+  // As a loop of its own, this is vectorized.
+  for edit factor in factors { factor = factor.exp() }
+
+  for id in toward.moves { policy.weights[Int(id)] *= played_factor }
+  for index, id in seen {
     edit weight = policy.weights[Int(id)]
-    weight = (weight * @gradient[Int(id)].exp()).clamp(min_weight, max_weight)
-    @gradient[Int(id)] = 0.0
+    weight = (weight * factors[index]).clamp(min_weight, max_weight)
   }
 }

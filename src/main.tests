@@ -80,7 +80,9 @@ test "hunt refuses a puzzle that it can't play" with scenarios {
     expect run_command("hunt --start gone") == failure(2, `"gone": no such file or folder`)
     expect run_command("hunt --line 24")
       == failure(2, "the cross for lines of 24 is too large, so give a --start")
-    for option in ["line 1", "line 65", "levels 0", "iterations 0", "searches 0", "playouts 0"] {
+    for option in [
+      "line 1", "line 65", "levels 0", "levels 256", "iterations 0", "searches 0", "playouts 0",
+    ] {
       expect run_command("hunt --{option}").exit_code == 2
     }
   })

@@ -9,7 +9,7 @@ import ./game { Game }
 import ./policy { Player, Playout, Policy }
 import ./puzzle { Puzzle }
 
-pub type LevelCount = u8 where it >= 1
+pub type LevelCount = Int where 1 <= it <= 255
 pub type Iterations = Int where it >= 1
 
 // Work is counted in moves that were weighed. This stands for a level's fixed costs, such as

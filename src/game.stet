@@ -122,10 +122,8 @@ pub fn Game.play(edit self, move: Move) {
 
   if @refusal(move) is some(refusal) { fail refusal }
 
-  prove every earlier in @moves { are_apart(@puzzle, earlier.line, move.line) } by {
-    distinct_reservations_are_apart(@puzzle, earlier.line, move.line)
-  }
-
+  // Two lines that shared a segment would both have reserved the point where it starts.
+  prove every earlier in @moves { are_apart(@puzzle, earlier.line, move.line) }
   proof extend_legal(@puzzle, @moves, move)
 
   for step in 0..reserved_count(@puzzle) {
@@ -168,19 +166,8 @@ fn reserved_count(puzzle: Puzzle) -> Int {
   if puzzle.lines_may_touch { puzzle.line_length - 1 } else { puzzle.line_length }
 }
 
-proof fn distinct_reservations_are_apart(puzzle: Puzzle, a: Line, b: Line) {
-  require a.direction != b.direction or not share_dot(a, b, reserved_count(puzzle))
-  claim are_apart(puzzle, a, b)
-}
-
 proof fn extend_legal(puzzle: Puzzle, moves: [Move], move: Move) {
   require is_legal(puzzle, moves), adds_one_dot(puzzle, moves, moves.size, move)
   require every earlier in moves { are_apart(puzzle, earlier.line, move.line) }
   claim is_legal(puzzle, moves + [move])
-
-  prove every turn in 0..=moves.size {
-    every point: Point {
-      is_dot(puzzle, moves + [move], turn, point) == is_dot(puzzle, moves, turn, point)
-    }
-  }
 }

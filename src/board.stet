@@ -90,20 +90,26 @@ inline fn Board.empty_bit(self, id: LineId) -> Bit {
 }
 
 inline fn Board.add_dot(edit self, x: Bit, y: Bit) {
+  // These are in the order of Direction's cases.
   tracks = [y, 64 + x, 128 + ((y - x) & 63), 192 + ((y + x) & 63)]
   bits = [x, y, x, x]
-  var dots = [u64(0); 4]
+
+  var dots = [u64(0); 4], newly_legal = [u64(0); 4]
   for k in 0..4 { dots[k] = @masks.dots[tracks[k]] | (u64(1) << bits[k]) }
   one_short = one_dot_short(dots, @line_length)
-  var added = [u64(0); 4]
   for k in 0..4 {
     legal = one_short[k] & @masks.allowed[tracks[k]]
-    added[k] = legal & ~@masks.legal[tracks[k]]
+    newly_legal[k] = legal & ~@masks.legal[tracks[k]]
     @masks.dots[tracks[k]] = dots[k]
     @masks.legal[tracks[k]] = legal
   }
 
-  // Whether a move survives is hard to predict, so this loop doesn't branch on it.
+  @drop_illegal_moves()
+  for k in 0..4 { @list_moves(tracks[k], newly_legal[k]) }
+}
+
+// Whether a move survives is hard to predict, so this doesn't branch on it.
+inline fn Board.drop_illegal_moves(edit self) {
   var kept = 0
   for i in 0..@moves.size {
     id = @moves[i]
@@ -112,12 +118,13 @@ inline fn Board.add_dot(edit self, x: Bit, y: Bit) {
   }
 
   @moves.truncate(kept)
-  for k in 0..4 {
-    var starts = added[k]
-    while starts != 0 {
-      @moves.push(LineId(tracks[k] * 64 + starts.trailing_zeros()))
-      starts &= starts - 1
-    }
+}
+
+inline fn Board.list_moves(edit self, track: Track, starts: u64) {
+  var remaining = starts
+  while remaining != 0 {
+    @moves.push(LineId(track * 64 + remaining.trailing_zeros()))
+    remaining &= remaining - 1
   }
 }
 

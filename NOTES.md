@@ -19,3 +19,17 @@
    share the file.
 6. The diagram shows the game that was played: each new dot has its move's number, and every line is
    drawn.
+
+## Other rules
+- A record belongs to one puzzle: the same starting dots, line length and touching rule. Blank margins
+  don't matter, but a rotated or mirrored start is another puzzle.
+- A hunt checks its record file before it starts, and creates it with an empty game if it's missing.
+  A file that it can't use, even an empty one, is left as it is.
+- A better game is saved as soon as it's found. If that fails, the hunt draws that game and stops.
+- A hunt draws the saved record if it didn't beat it. It doesn't start its search from that record.
+- A hunt that's ended by Ctrl-C or SIGTERM exits with 0. It looks at signals and the clock between
+  rounds, which take about a tenth of a second, so it always plays at least one game.
+- When a search's top level finishes, it starts afresh, until the hunt's time or playouts run out.
+- In a record, x counts to the right and y down, from the top left of the starting dots.
+- A line has 2 to 64 dots. The default cross fits on the paper for lines of up to 23.
+- A hunt has at most 1,024 searches and 255 levels.

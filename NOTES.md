@@ -5,7 +5,7 @@
   at an angle. As in Morpion Solitaire's 5T and 5D, it covers only lines that run the same way.
   Lines in different directions may always meet or cross.
 - **How large is the paper?** The brief gives no size, but bitboards need one, and some games with
-  lines of 2 or 3 dots never end. The search plays on 64 by 64 points, with the starting dots in the
+  lines of 2 to 4 dots never end. The search plays on 64 by 64 points, with the starting dots in the
   middle. A game that was stopped by that edge is reported as one that could go on.
 
 ## Rules that must always hold

@@ -1,5 +1,6 @@
 import ./helpers { cross, drawn }
-import ./puzzle { Puzzle }
+import ./plain { PlainPlayer, PlainPlayout, PlainPolicy }
+import ./puzzle { Point, Puzzle }
 
 fn new_player(puzzle: Puzzle, seed: Int) -> Player { Player(Board(puzzle), random.new(seed)) }
 
@@ -77,4 +78,56 @@ test "weights at their limits stay usable" {
   }
 
   expect policy.weights[..].all(weight => min_weight <= weight <= max_weight)
+}
+
+// Plays and learns as a search's lowest level does, beside the plain version.
+fn check_against_plain(puzzle: Puzzle, seed: Int, playout_count: Int) {
+  var player = new_player(puzzle, seed), policy = Policy.uniform(), best = Playout()
+  var plain = PlainPlayer(puzzle, seed), plain_policy = PlainPolicy {}, plain_best = PlainPlayout {}
+  for _ in 0..playout_count {
+    (playout, plain_playout) = (player.next_playout(policy), plain.play(plain_policy))
+    expect playout.moves == plain_playout.moves
+    expect playout.work() == plain_playout.options.sum(options => options.size)
+
+    if playout.length() >= best.length() { (best, plain_best) = (playout, plain_playout) }
+    player.adapt(edit policy, best)
+    plain_policy.adapt(plain_best)
+  }
+
+  expect policy.weights[..] == plain_policy.weights
+}
+
+test "the games and weights are the plain version's, on the cross" {
+  check_against_plain(cross(each(4, 5, 6), each(true, false)), 1, 30)
+}
+
+type PatchLine = Int where 4 <= it <= 9
+type Place = near_edge | middle | far_edge
+
+fn Place.offset(self, side: Int) -> Int {
+  match self {
+    :near_edge => 0
+    :middle => 32 - side / 2
+    :far_edge => 64 - side
+  }
+}
+
+// Two dots in opposite corners stop the patch from being centered, so its lines meet the edges.
+test "the games and weights are the plain version's, on any patch of dots" (
+  line_length: PatchLine,
+  lines_may_touch: Bool,
+  across: Place,
+  down: Place,
+  seed: Int,
+) {
+  var dots: List<Point> = [Point { x: 0, y: 0 }, Point { x: 63, y: 63 }], rng = random.new(seed)
+  side = line_length + rng.below(3)
+  for _ in 0..side * side * line_length / 6 {
+    dots.push(Point {
+      x: across.offset(side) + rng.below(side),
+      y: down.offset(side) + rng.below(side),
+    })
+  }
+
+  check_against_plain(Puzzle(dots, line_length, lines_may_touch), seed, 4)
 }

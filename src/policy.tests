@@ -1,14 +1,24 @@
+import random
+import ./board { Board }
 import ./helpers { cross, drawn }
 import ./plain { PlainPlayer, PlainPlayout, PlainPolicy }
+import ./player { Player }
 import ./puzzle { Point, Puzzle }
 
 fn new_player(puzzle: Puzzle, seed: Int) -> Player { Player(Board(puzzle), random.new(seed)) }
 
 fn Player.next_playout(edit self, policy: Policy) -> Playout {
-  var playout = Playout()
+  var playout = Playout {}
   @play(policy, edit playout)
   playout
 }
+
+fn Policy.set_weight(edit self, id: LineId, weight: F64) {
+  slot = @own_slot(id)
+  @weights[Int(slot)] = weight
+}
+
+fn Policy.all_weights(self) -> List<F64> { List.filled_by(line_count, id => @weight(LineId(id))) }
 
 // Rosin's adaptation as he published it, on logarithms, and by replaying the game.
 fn plain_adapt(logs: Map<LineId, F64>, opening: Board, moves: [LineId]) -> Map<LineId, F64> {
@@ -29,7 +39,7 @@ fn plain_adapt(logs: Map<LineId, F64>, opening: Board, moves: [LineId]) -> Map<L
 
 test "a playout makes legal moves until there are none" (seed: Int, lines_may_touch: Bool) {
   var player = new_player(cross(4, lines_may_touch), seed), board = copy player.opening
-  for move in player.next_playout(Policy.uniform()).moves {
+  for move in player.next_playout(Policy.uniform()).moves() {
     expect board.moves.has(move)
     board.play(move)
   }
@@ -41,10 +51,10 @@ test "moves are chosen in proportion to their weights" {
   var player = new_player(drawn("ooo.ooo", 4), 1), policy = Policy.uniform()
   options = copy player.opening.moves
   expect options.size == 6
-  for index, id in options { policy.weights[Int(id)] = F64(index + 1) }
+  for index, id in options { policy.set_weight(id, F64(index + 1)) }
 
   var counts = Map<LineId, Int>()
-  for _ in 0..21_000 { counts.increment(player.next_playout(policy).moves[0]) }
+  for _ in 0..21_000 { counts.increment(player.next_playout(policy).move_at(0)) }
 
   // 300 is over four standard deviations.
   for index, id in options {
@@ -57,44 +67,59 @@ test "adapting agrees with the published algorithm" {
   var logs = Map<LineId, F64>()
   for _ in 0..8 {
     playout = player.next_playout(policy)
-    player.adapt(edit policy, playout)
-    logs = plain_adapt(logs, player.opening, playout.moves)
+    policy.adapt(playout)
+    logs = plain_adapt(logs, player.opening, playout.moves())
   }
 
-  for id, weight in policy.weights[..] {
+  for id, weight in policy.all_weights() {
     expect (weight.ln() - (logs.get(LineId(id)) else 0.0)).abs() < 1e-9
   }
 }
 
 test "weights at their limits stay usable" {
   var player = new_player(cross(5), 1), policy = Policy.uniform()
-  for id, edit weight in policy.weights[..] {
-    weight = if id % 3 == 0 { max_weight } else { min_weight }
+  for id in 0..line_count {
+    policy.set_weight(LineId(id), if id % 3 == 0 { max_weight } else { min_weight })
   }
 
   for _ in 0..5 {
-    player.adapt(edit policy, player.next_playout(Policy.uniform()))
+    policy.adapt(player.next_playout(Policy.uniform()))
     expect player.next_playout(policy).length() >= 20  // No game on this cross is shorter.
   }
 
-  expect policy.weights[..].all(weight => min_weight <= weight <= max_weight)
+  expect policy.all_weights().all(weight => min_weight <= weight <= max_weight)
+}
+
+test "a snapshot brings back its weights, even for lines that were met later" {
+  var player = new_player(cross(5), 1), policy = Policy.uniform(), snapshot = Snapshot.uniform()
+  policy.adapt(player.next_playout(policy))
+  policy.save_to(edit snapshot)
+  (saved, slot_count) = (policy.all_weights(), policy.weights.size)
+
+  policy.adapt(player.next_playout(policy))
+  expect policy.weights.size > slot_count
+  policy.restore(snapshot)
+  expect policy.all_weights() == saved
+
+  policy.restore(Snapshot.uniform())
+  expect policy.all_weights().all(weight => weight == 1.0)
 }
 
 // Plays and learns as a search's lowest level does, beside the plain version.
 fn check_against_plain(puzzle: Puzzle, seed: Int, playout_count: Int) {
-  var player = new_player(puzzle, seed), policy = Policy.uniform(), best = Playout()
+  var player = new_player(puzzle, seed), policy = Policy.uniform(), best = Playout {}
   var plain = PlainPlayer(puzzle, seed), plain_policy = PlainPolicy {}, plain_best = PlainPlayout {}
   for _ in 0..playout_count {
     (playout, plain_playout) = (player.next_playout(policy), plain.play(plain_policy))
-    expect playout.moves == plain_playout.moves
+    expect playout.moves() == plain_playout.moves
     expect playout.work() == plain_playout.options.sum(options => options.size)
 
     if playout.length() >= best.length() { (best, plain_best) = (playout, plain_playout) }
-    player.adapt(edit policy, best)
+    policy.adapt(best)
     plain_policy.adapt(plain_best)
   }
 
-  expect policy.weights[..] == plain_policy.weights
+  expect policy.all_weights() == plain_policy.weights
 }
 
 test "the games and weights are the plain version's, on the cross" {

@@ -6,7 +6,9 @@
 import random { Rng }
 import ./board { Board, LineId }
 import ./game { Game }
-import ./policy { Player, Playout, Policy }
+import ./player { Player }
+import ./playout { Playout }
+import ./policy { Policy, Snapshot }
 import ./puzzle { Puzzle }
 
 pub type LevelCount = Int where 1 <= it <= 255
@@ -16,12 +18,13 @@ pub type Iterations = Int where it >= 1
 // copying a policy, so that even a search of empty games is seen to take time.
 const work_per_level = 200
 
-type Level { policy: Policy, best: Playout, runs: Int }
+type Level { policy: Snapshot, best: Playout, runs: Int }
 
 pub type Search {
   puzzle: Puzzle,
   iterations: Iterations,
   player: Player,
+  policy: Policy,       // The lowest level's, which has no use for its snapshot.
   levels: List<Level>,  // The lowest comes first.
   latest: Playout,      // The game that's being passed up to a level.
   best_moves: List<LineId>,
@@ -33,12 +36,13 @@ pub fn Search.new(puzzle: Puzzle, levels: LevelCount, iterations: Iterations, rn
     puzzle,
     iterations,
     player: Player(Board(puzzle), rng),
+    policy: Policy.uniform(),
     levels: List.filled_by(levels, _ => Level {
-      policy: Policy.uniform(),
-      best: Playout(),
+      policy: Snapshot.uniform(),
+      best: Playout {},
       runs: 0,
     }),
-    latest: Playout(),
+    latest: Playout {},
     best_moves: [],
     playout_count: 0,
   }
@@ -59,9 +63,9 @@ pub fn Search.best_game(self) -> Game {
 
 // Runs one playout, and learns from it. Returns a measure of the work that this took.
 pub fn Search.step(edit self) -> Int {
-  @player.play(@levels[0].policy, edit @latest)
+  @player.play(@policy, edit @latest)
   @playout_count += 1
-  if @latest.length() > @best_moves.size { @best_moves = @latest.moves }
+  if @latest.length() > @best_moves.size { @best_moves = @latest.moves() }
   work = @latest.work()
 
   for height in 0..@levels.size {
@@ -74,8 +78,9 @@ pub fn Search.step(edit self) -> Int {
 
     level.runs += 1
     if level.runs < @iterations {
-      @player.adapt(edit level.policy, level.best)
-      pass_down(@levels[height].policy, edit @levels[..height])
+      if height > 0 { @policy.restore(level.policy) }
+      @policy.adapt(level.best)
+      for below in 1..=height { @policy.save_to(edit @levels[below].policy) }
       return work + (height + 1) * work_per_level
     }
 
@@ -85,10 +90,7 @@ pub fn Search.step(edit self) -> Int {
   }
 
   // The top level has finished too, so the search starts afresh.
-  for edit level in @levels { level.policy = Policy.uniform() }
+  for edit level in @levels { level.policy = Snapshot.uniform() }
+  @policy.restore(Snapshot.uniform())
   work + @levels.size * work_per_level
-}
-
-fn pass_down(policy: Policy, edit levels: [Level]) {
-  for edit level in levels { level.policy.copy_from(policy) }
 }

@@ -8,7 +8,7 @@ fn plain_search(
   take policy: Policy,
   edit lengths: List<Int>,
 ) -> Playout {
-  var best = Playout()
+  var best = Playout {}
   if height == 0 {
     player.play(policy, edit best)
     lengths.push(best.length())
@@ -18,16 +18,16 @@ fn plain_search(
   for _ in 0..iterations {
     found = plain_search(edit player, height - 1, iterations, policy, edit lengths)
     if found.length() >= best.length() { best = found }
-    player.adapt(edit policy, best)
+    policy.adapt(best)
   }
 
   best
 }
 
 fn next_game(take player: Player) -> List<LineId> {
-  var playout = Playout()
+  var playout = Playout {}
   player.play(Policy.uniform(), edit playout)
-  playout.moves
+  playout.moves()
 }
 
 test "it plays the same games as the recursive algorithm, and then starts again" {

@@ -1,6 +1,9 @@
 // The weights that bias a random game, and how they learn from a good one.
+import masks
+import cpu/simd
+import cpu/simd512
 import ./board { LineId, line_count }
-import ./playout { Playout }
+import ./lesson { Lesson, move_padding, played_flag }
 
 // Weights are held within these, so that no sum or quotient of them can overflow or reach 0.
 const min_weight = 1e-100
@@ -9,101 +12,99 @@ const max_weight = 1e100
 // This makes the learning rate 1.
 const played_factor = F64(1).exp()
 
-// A search only meets a small part of the paper's lines, so a line gets a slot for its weight when
-// it's first learned about. Until then it shares slot 0, whose weight stays 1.
-type Slot = u16
-
 // A legal move is chosen in proportion to its weight. The usual description keeps the logarithms,
 // but this way a playout never has to call exp.
 pub type Policy {
-  slots: Box<[Slot; line_count]>,
-  weights: List<F64>,
+  weights: Box<[F64; line_count]>,
 
-  // The space that learning works in, which is kept so that it needn't allocate.
-  scale_sums: List<F64>,  // One for each slot, and all zeros between calls.
-  seen: List<Slot>,
-  factors: List<F64>,
+  // A search only meets a small part of the paper's lines, and the rest keep a weight of 1.
+  met: List<LineId>,
+  met_bits: [u64; line_count / 64],
 }
 
-// The weights that a policy once had. A slot that it gained later had a weight of 1.
+// The weights that a policy once had, for the lines that it had met by then.
 pub type Snapshot { weights: List<F64> }
 
 pub fn Snapshot.uniform() -> Snapshot { Snapshot { weights: [] } }
 
 pub fn Policy.uniform() -> Policy {
-  Policy {
-    slots: Box.of([Slot(0); line_count]),
-    weights: [1.0],
-    scale_sums: [0.0],
-    seen: [0],
-    factors: [],
-  }
+  Policy { weights: Box.of([1.0; line_count]), met: [], met_bits: [0; line_count / 64] }
 }
 
-pub inline fn Policy.weight(self, id: LineId) -> F64 { @weights[Int(@slots[Int(id)])] }
+pub inline fn Policy.weight(self, id: LineId) -> F64 { @weights[Int(id)] }
 
 pub fn Policy.save_to(self, edit snapshot: Snapshot) {
-  snapshot.weights.clear()
-  snapshot.weights.extend(@weights)
+  snapshot.weights.grow_to(@met.size, 1.0)
+  for index, id in @met { snapshot.weights[index] = @weight(id) }
 }
 
 // The snapshot has to be uniform, or one of this policy's own.
 pub fn Policy.restore(edit self, snapshot: Snapshot) {
-  @weights[..snapshot.weights.size].copy_from(snapshot.weights)
-  @weights[snapshot.weights.size..].fill(1.0)
+  for index, id in @met { @weights[Int(id)] = snapshot.weights.get(index) else 1.0 }
 }
 
-inline fn Policy.own_slot(edit self, id: LineId) -> Slot {
-  if @slots[Int(id)] == 0 { @add_slot(id) }
-  @slots[Int(id)]
+inline fn Policy.meet(edit self, id: LineId) {
+  (word, bit) = (Int(id) >> 6, u64(1) << (Int(id) & 63))
+  if @met_bits[word] & bit == 0 {
+    @met_bits[word] |= bit
+    @met.push(id)
+  }
 }
 
-fn Policy.add_slot(edit self, id: LineId) {
-  @slots[Int(id)] = Slot(@weights.size)
-  @weights.push(1.0)
-  @scale_sums.push(0.0)
-  @seen.push(0)
-}
+const lanes = move_padding
+
+// Some moves' new weights are `scaled * exp(exponent)`.
+type Updates { scaled: [F64; lanes] = [0.0; lanes], exponents: [F64; lanes] = [0.0; lanes] }
 
 // Moves the policy toward a game. At each turn, the logarithm of the played move's weight goes up
 // by 1, and that of each legal move goes down by its chance under the policy as it was.
-pub simd fn Policy.adapt(edit self, toward: Playout) {
-  // A move's chances over all its turns add up to its weight times the sum of those turns' scales.
-  var seen_count = 0
-  for turn in 0..toward.length() {
-    options = toward.options_at(turn)
-    var total = 0.0
-    for id in options {
-      slot = @own_slot(id)
-      total += @weights[Int(slot)]
+pub simd fn Policy.adapt(edit self, edit toward: Lesson) {
+  simd512.enable()
+  simd.enable_gathers()
+  toward.add_up(@weights)
+
+  // Reading, exp and writing are each slow to finish, so a pass does them for different moves.
+  var updates = Updates {}, weights = [0.0; lanes], has_new_move = false
+  for at in 0..toward.move_count + 2 * lanes by lanes {
+    if at >= 2 * lanes {
+      @set_weights(toward.moves[at - 2 * lanes..at - lanes], weights)
     }
 
-    scale = 1.0 / total
-    for id in options {
-      // This lists each move the first time that it comes up, without a branch.
-      slot = @slots[Int(id)]
-      @seen[seen_count] = slot
-      seen_count += Int(@scale_sums[Int(slot)] == 0.0)
-      @scale_sums[Int(slot)] += scale
+    if lanes <= at < toward.move_count + lanes {
+      // In a helper, this would get a slower version of exp.
+      for k in 0..lanes { weights[k] = updates.exponents[k].exp() }
+      for k in 0..lanes {
+        weights[k] = (updates.scaled[k] * weights[k]).clamp(min_weight, max_weight)
+      }
     }
+
+    if at < toward.move_count { has_new_move |= @read_updates(toward, at, edit updates) }
   }
 
-  @factors.grow_to(seen_count, 0.0)
-  seen = @seen[..seen_count]
-  edit factors = @factors[..seen_count]
-  for index, slot in seen {
-    factors[index] = -@weights[Int(slot)] * replace(edit @scale_sums[Int(slot)], 0.0)
-  }
-
-  // As a loop of its own, this is vectorized.
-  for edit factor in factors { factor = factor.exp() }
-
-  for turn in 0..toward.length() {
-    @weights[Int(@slots[Int(toward.move_at(turn))])] *= played_factor
-  }
-
-  for index, slot in seen {
-    edit weight = @weights[Int(slot)]
-    weight = (weight * factors[index]).clamp(min_weight, max_weight)
+  if has_new_move {
+    for move in toward.moves[..toward.move_count] { @meet(line_of(move)) }
   }
 }
+
+// Returns whether any of these moves may not have been met before.
+inline fn Policy.read_updates(self, lesson: Lesson, at: Size, edit updates: Updates) -> Bool {
+  (moves, places) = (lesson.moves[at..at + lanes], lesson.last_places[at..at + lanes])
+  sums = lesson.sums_at<lanes>(places)
+  var weights = [0.0; lanes]
+  for k in 0..lanes { weights[k] = @weight(line_of(moves[k])) }
+
+  // A move's chances over all its turns add up to its weight times the sum of those turns' scales.
+  for k in 0..lanes { updates.exponents[k] = -weights[k] * sums[k] }
+  played = masks.bitmask_x16(k => moves[k] >= played_flag)
+  for k in 0..lanes {
+    updates.scaled[k] = if (played >> k) & 1 != 0 { weights[k] * played_factor } else { weights[k] }
+  }
+
+  masks.bitmask_x16(k => weights[k] == 1.0 and places[k] != 0) != 0
+}
+
+inline fn Policy.set_weights(edit self, moves: [u16], weights: [F64; lanes]) {
+  for k in 0..lanes { @weights[Int(line_of(moves[k]))] = weights[k] }
+}
+
+inline fn line_of(move: u16) -> LineId { move & (line_count - 1) }

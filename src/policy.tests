@@ -3,6 +3,7 @@ import ./board { Board }
 import ./helpers { cross, drawn }
 import ./plain { PlainPlayer, PlainPlayout, PlainPolicy }
 import ./player { Player }
+import ./playout { Playout }
 import ./puzzle { Point, Puzzle }
 
 fn new_player(puzzle: Puzzle, seed: Int) -> Player { Player(Board(puzzle), random.new(seed)) }
@@ -14,8 +15,14 @@ fn Player.next_playout(edit self, policy: Policy) -> Playout {
 }
 
 fn Policy.set_weight(edit self, id: LineId, weight: F64) {
-  slot = @own_slot(id)
-  @weights[Int(slot)] = weight
+  @meet(id)
+  @weights[Int(id)] = weight
+}
+
+fn Policy.learn(edit self, game: Playout) {
+  var lesson = Lesson()
+  lesson.study(game)
+  @adapt(edit lesson)
 }
 
 fn Policy.all_weights(self) -> List<F64> { List.filled_by(line_count, id => @weight(LineId(id))) }
@@ -67,7 +74,7 @@ test "adapting agrees with the published algorithm" {
   var logs = Map<LineId, F64>()
   for _ in 0..8 {
     playout = player.next_playout(policy)
-    policy.adapt(playout)
+    policy.learn(playout)
     logs = plain_adapt(logs, player.opening, playout.moves())
   }
 
@@ -83,7 +90,7 @@ test "weights at their limits stay usable" {
   }
 
   for _ in 0..5 {
-    policy.adapt(player.next_playout(Policy.uniform()))
+    policy.learn(player.next_playout(Policy.uniform()))
     expect player.next_playout(policy).length() >= 20  // No game on this cross is shorter.
   }
 
@@ -92,12 +99,12 @@ test "weights at their limits stay usable" {
 
 test "a snapshot brings back its weights, even for lines that were met later" {
   var player = new_player(cross(5), 1), policy = Policy.uniform(), snapshot = Snapshot.uniform()
-  policy.adapt(player.next_playout(policy))
+  policy.learn(player.next_playout(policy))
   policy.save_to(edit snapshot)
-  (saved, slot_count) = (policy.all_weights(), policy.weights.size)
+  (saved, met_count) = (policy.all_weights(), policy.met.size)
 
-  policy.adapt(player.next_playout(policy))
-  expect policy.weights.size > slot_count
+  policy.learn(player.next_playout(policy))
+  expect policy.met.size > met_count
   policy.restore(snapshot)
   expect policy.all_weights() == saved
 
@@ -107,23 +114,38 @@ test "a snapshot brings back its weights, even for lines that were met later" {
 
 // Plays and learns as a search's lowest level does, beside the plain version.
 fn check_against_plain(puzzle: Puzzle, seed: Int, playout_count: Int) {
-  var player = new_player(puzzle, seed), policy = Policy.uniform(), best = Playout {}
+  var player = new_player(puzzle, seed), policy = Policy.uniform(), lesson = Lesson()
   var plain = PlainPlayer(puzzle, seed), plain_policy = PlainPolicy {}, plain_best = PlainPlayout {}
   for _ in 0..playout_count {
     (playout, plain_playout) = (player.next_playout(policy), plain.play(plain_policy))
     expect playout.moves() == plain_playout.moves
     expect playout.work() == plain_playout.options.sum(options => options.size)
 
-    if playout.length() >= best.length() { (best, plain_best) = (playout, plain_playout) }
-    policy.adapt(best)
+    if playout.length() >= plain_best.moves.size {
+      lesson.study(playout)
+      plain_best = plain_playout
+    }
+
+    policy.adapt(edit lesson)
     plain_policy.adapt(plain_best)
   }
 
   expect policy.all_weights() == plain_policy.weights
+  policy.restore(Snapshot.uniform())
+  expect policy.weights[..] == PlainPolicy {}.weights
 }
 
 test "the games and weights are the plain version's, on the cross" {
   check_against_plain(cross(each(4, 5, 6), each(true, false)), 1, 30)
+}
+
+// Hundreds of moves are legal at once here, so a block of turns has many tiles.
+test "the games and weights are the plain version's, with long move lists" {
+  check_against_plain(
+    drawn("{"oooo.".repeat(8)}\n\n\n\n\n\n".repeat(3), 5, each(true, false)),
+    1,
+    3,
+  )
 }
 
 type PatchLine = Int where 4 <= it <= 9

@@ -6,6 +6,7 @@
 import random { Rng }
 import ./board { Board, LineId }
 import ./game { Game }
+import ./lesson { Lesson }
 import ./player { Player }
 import ./playout { Playout }
 import ./policy { Policy, Snapshot }
@@ -25,6 +26,7 @@ pub type Search {
   iterations: Iterations,
   player: Player,
   policy: Policy,       // The lowest level's, which has no use for its snapshot.
+  lesson: Lesson,       // The game that was last learned from.
   levels: List<Level>,  // The lowest comes first.
   latest: Playout,      // The game that's being passed up to a level.
   best_moves: List<LineId>,
@@ -37,6 +39,7 @@ pub fn Search.new(puzzle: Puzzle, levels: LevelCount, iterations: Iterations, rn
     iterations,
     player: Player(Board(puzzle), rng),
     policy: Policy.uniform(),
+    lesson: Lesson(),
     levels: List.filled_by(levels, _ => Level {
       policy: Snapshot.uniform(),
       best: Playout {},
@@ -72,14 +75,14 @@ pub fn Search.step(edit self) -> Int {
     edit level = @levels[height]
 
     // Accepting a tie lets the search drift among games of the same length.
-    if level.runs == 0 or @latest.length() >= level.best.length() {
-      swap(edit level.best, edit @latest)
-    }
+    is_accepted = level.runs == 0 or @latest.length() >= level.best.length()
+    if is_accepted { swap(edit level.best, edit @latest) }
 
     level.runs += 1
     if level.runs < @iterations {
       if height > 0 { @policy.restore(level.policy) }
-      @policy.adapt(level.best)
+      if height > 0 or is_accepted { @lesson.study(level.best) }
+      @policy.adapt(edit @lesson)
       for below in 1..=height { @policy.save_to(edit @levels[below].policy) }
       return work + (height + 1) * work_per_level
     }

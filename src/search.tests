@@ -18,7 +18,9 @@ fn plain_search(
   for _ in 0..iterations {
     found = plain_search(edit player, height - 1, iterations, policy, edit lengths)
     if found.length() >= best.length() { best = found }
-    policy.adapt(best)
+    var lesson = Lesson()
+    lesson.study(best)
+    policy.adapt(edit lesson)
   }
 
   best

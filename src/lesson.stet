@@ -1,0 +1,229 @@
+// A game, laid out so that a policy can learn from it eight turns at a time.
+//
+// Learning adds up the weights of each turn's legal moves, and then, for each move, the scales
+// (1 / total) of the turns when it was legal. Floats give another sum in another order, so each
+// vector lane holds one whole sum, and takes its terms in the order of the game.
+//
+// The turns are cut into blocks of eight. A block has an entry for each move that's legal in any of
+// its turns, in the order of the move list, and eight entries make a tile. A move that outlives its
+// block gets another entry in the next, which carries on its sum.
+import cpu/simd
+import cpu/simd512
+import ./board { LineId, line_count }
+import ./playout { Playout }
+
+// Where an entry is. The first tile is left empty, so the sum at place 0 is always 0.
+pub type Place = u32
+
+// This is added to the id of a move that was played.
+pub const played_flag: u16 = 0x8000
+
+// The moves are padded with this. It starts at the end of its track, so it's never legal.
+const no_line: LineId = 63
+pub const move_padding = 16
+
+pub type Lesson {
+  // These have an item for each entry, and some to spare.
+  lines: List<LineId>,
+  spans: List<u8>,       // The block's turns when the move is legal, with a bit for each.
+  carries: List<Place>,  // The move's entry in the block before, or 0.
+  sums: List<F64>,
+
+  blocks: List<u16>,       // Each tile's block.
+  totals: List<[F64; 8]>,  // For each block, its turns' total weights.
+  tile_count: Size,
+  widest_block: Size,  // In tiles.
+
+  // Each move that was ever legal, and the entry that ends up with its whole sum.
+  pub readonly moves: List<u16>,
+  pub readonly last_places: List<Place>,
+  pub readonly move_count: Size,
+
+  legal_places: List<Place>,  // Scratch space, for the entries of the moves that are legal now.
+}
+
+pub fn Lesson.new() -> Lesson {
+  Lesson {
+    lines: [],
+    spans: [],
+    carries: [],
+    sums: [],
+    blocks: [],
+    totals: [],
+    tile_count: 1,
+    widest_block: 0,
+    moves: [],
+    last_places: [],
+    move_count: 0,
+    legal_places: [],
+  }
+}
+
+// Replaces the lesson with this game.
+pub simd fn Lesson.study(edit self, game: Playout) {
+  (@tile_count, @widest_block, @move_count) = (1, 0, 0)
+  @totals.clear()
+  @make_room(move_padding)
+
+  var carried: Size = 0
+  for first in 0..game.length() by 8 { carried = @add_block(game, first, carried) }
+
+  @moves[@move_count..@move_count + move_padding].fill(no_line)
+  @last_places[@move_count..@move_count + move_padding].fill(0)
+}
+
+// The block's first `carried` entries have their carries already. Returns how many the next has.
+fn Lesson.add_block(edit self, game: Playout, first: Size, carried: Size) -> Size {
+  start = 8 * @tile_count
+  var end = start
+  @legal_places.clear()
+  for turn in first..min(first + 8, game.length()) {
+    options = game.options_at(turn)
+    @make_room(end + 2 * options.size + move_padding + 8)
+    for id in options[@legal_places.size..] {
+      (@lines[end], @spans[end]) = (id, 0)
+      if end >= start + carried { @carries[end] = 0 }
+      @legal_places.push(Place(end))
+      end += 1
+    }
+
+    for place in @legal_places { @spans[Int(place)] |= u8(1) << (turn & 7) }
+    @retire_moves(game, turn)
+  }
+
+  @spans[end..end.round_up(8)].fill(0)
+  @end_block(end - start)
+  @carries[8 * @tile_count..8 * @tile_count + @legal_places.size].copy_from(@legal_places)
+  @legal_places.size
+}
+
+// The moves that stay legal after a turn keep their order, and come first in the next turn's list.
+inline fn Lesson.retire_moves(edit self, game: Playout, turn: Size) {
+  next = if turn + 1 < game.length() { game.options_at(turn + 1) } else { game.options[..0] }
+  played = game.move_at(turn)
+  var kept = 0
+  for index, id in game.options_at(turn) {
+    if kept < next.size and next[kept] == id {
+      @legal_places[kept] = @legal_places[index]
+      kept += 1
+    } else {
+      @moves[@move_count] = if id == played { id | played_flag } else { id }
+      @last_places[@move_count] = @legal_places[index]
+      @move_count += 1
+    }
+  }
+
+  @legal_places.truncate(kept)
+}
+
+inline fn Lesson.end_block(edit self, entry_count: Size) {
+  tiles = entry_count.ceil_div(8)
+  @blocks[@tile_count..@tile_count + tiles].fill(u16(@totals.size))
+  @totals.push([0.0; 8])
+  @tile_count += tiles
+  @widest_block = max(@widest_block, tiles)
+}
+
+inline fn Lesson.make_room(edit self, entry_count: Size) {
+  if @lines.size < entry_count { @grow(entry_count.round_up(64)) }
+}
+
+fn Lesson.grow(edit self, size: Size) {
+  @lines.grow_to(size, 0)
+  @spans.grow_to(size, 0)
+  @carries.grow_to(size, 0)
+  @sums.grow_to(size, 0.0)
+  @blocks.grow_to(size / 8, 0)
+  @moves.grow_to(size, 0)
+  @last_places.grow_to(size, 0)
+}
+
+// Works out `sums` for these weights.
+pub simd fn Lesson.add_up(edit self, weights: [F64; line_count]) {
+  simd512.enable()
+  simd.enable_gathers()
+  for edit totals in @totals { totals = [0.0; 8] }
+
+  size = 8 * @tile_count
+  (lines, spans, carries) = (@lines[..size], @spans[..size], @carries[..size])
+  blocks = @blocks[..@tile_count]
+  edit sums = @sums[..size]
+
+  // A sum has to wait for its last term, so the two kinds are overlapped, a whole block apart.
+  lag = max(@widest_block, 8)
+  for tile in 1..blocks.size + lag {
+    if tile < blocks.size {
+      (at, block) = (8 * tile, Int(blocks[tile]))
+      add_weights(edit @totals[block], weights, lines[at..at + 8], spans.load_le64(at))
+    }
+
+    if tile > lag {
+      (at, block) = (8 * (tile - lag), Int(blocks[tile - lag]))
+      carried = gather<8>(sums, carries[at..at + 8])
+      sums[at..at + 8].copy_from(add_scales(carried, @totals[block], spans.load_le64(at)))
+    }
+  }
+}
+
+// Each lane is a turn.
+inline fn add_weights(
+  edit totals: [F64; 8],
+  weights: [F64; line_count],
+  lines: [LineId],
+  spans: u64,
+) {
+  var row = copy totals
+  for entry in 0..8 {
+    weight = weights[Int(lines[entry])]
+    for turn in 0..8 {
+      row[turn] = if spans & span_bits.by_entry[entry][turn] != 0 {
+        row[turn] + weight
+      } else {
+        row[turn]
+      }
+    }
+  }
+
+  totals = row
+}
+
+// Each lane is a move.
+inline fn add_scales(carried: [F64; 8], totals: [F64; 8], spans: u64) -> [F64; 8] {
+  var scales = [0.0; 8], sums = copy carried
+  for turn in 0..8 { scales[turn] = 1.0 / totals[turn] }
+  for turn in 0..8 {
+    for entry in 0..8 {
+      is_legal = spans & span_bits.by_turn[turn][entry] != 0
+      sums[entry] = if is_legal { sums[entry] + scales[turn] } else { sums[entry] }
+    }
+  }
+
+  sums
+}
+
+pub inline fn Lesson.sums_at<n>(self, places: [Place]) -> [F64; n] { gather<n>(@sums, places) }
+
+inline fn gather<n>(sums: [F64], places: [Place]) -> [F64; n] {
+  // It only becomes one instruction if the places are in a row of their own.
+  var row = [Place(0); n], found = [0.0; n]
+  for k in 0..n { row[k] = places[k] }
+  for k in 0..n { found[k] = sums[Int(row[k])] }
+  found
+}
+
+// The bit of a tile's spans for each entry and turn. As tables, they're tested a row at a time.
+type SpanBits { by_entry: [[u64; 8]; 8], by_turn: [[u64; 8]; 8] }
+
+const span_bits = list_span_bits()
+
+fn list_span_bits() -> SpanBits {
+  var bits = SpanBits { by_entry: [[0; 8]; 8], by_turn: [[0; 8]; 8] }
+  for entry in 0..8 {
+    for turn in 0..8 {
+      bits.by_entry[entry][turn] = u64(1) << (8 * entry + turn)
+      bits.by_turn[turn][entry] = bits.by_entry[entry][turn]
+    }
+  }
+
+  bits
+}

@@ -52,7 +52,7 @@ pub fn Board.new(puzzle: Puzzle) -> Board {
   }
 
   for dot in puzzle.start {
-    board.add_dot(Bit(dot.x + board.margin.x), Bit(dot.y + board.margin.y))
+    _ = board.add_dot(Bit(dot.x + board.margin.x), Bit(dot.y + board.margin.y))
   }
 
   board
@@ -65,8 +65,9 @@ pub fn Board.restore(edit self, position: Board) {
   @moves.extend(position.moves)
 }
 
-// The move has to be one of `moves`.
-pub inline fn Board.play(edit self, id: LineId) {
+// The move has to be one of `moves`. Those that stay legal keep their order, and new ones follow
+// them. If there were at most 64, the result has a bit for each that stayed.
+pub inline fn Board.play(edit self, id: LineId) -> u64 {
   (track, start) = (Int(id) >> 6, Int(id) & 63)
   (x, y) = locate(track, @empty_bit(id))
 
@@ -89,7 +90,7 @@ inline fn Board.empty_bit(self, id: LineId) -> Bit {
   Bit(start + (~@masks.dots[Int(id) >> 6] >> start).trailing_zeros())
 }
 
-inline fn Board.add_dot(edit self, x: Bit, y: Bit) {
+inline fn Board.add_dot(edit self, x: Bit, y: Bit) -> u64 {
   // These are in the order of Direction's cases.
   tracks = [y, 64 + x, 128 + ((y - x) & 63), 192 + ((y + x) & 63)]
   bits = [x, y, x, x]
@@ -104,20 +105,24 @@ inline fn Board.add_dot(edit self, x: Bit, y: Bit) {
     @masks.legal[tracks[k]] = legal
   }
 
-  @drop_illegal_moves()
+  kept = @drop_illegal_moves()
   for k in 0..4 { @list_moves(tracks[k], newly_legal[k]) }
+  kept
 }
 
 // Whether a move survives is hard to predict, so this doesn't branch on it.
-inline fn Board.drop_illegal_moves(edit self) {
-  var kept = 0
+inline fn Board.drop_illegal_moves(edit self) -> u64 {
+  var kept_count = 0, kept: u64 = 0
   for i in 0..@moves.size {
     id = @moves[i]
-    @moves[kept] = id
-    kept += Int((@masks.legal[Int(id) >> 6] >> (Int(id) & 63)) & 1)
+    is_legal = (@masks.legal[Int(id) >> 6] >> (Int(id) & 63)) & 1
+    @moves[kept_count] = id
+    kept_count += Int(is_legal)
+    kept |= is_legal << (i & 63)
   }
 
-  @moves.truncate(kept)
+  @moves.truncate(kept_count)
+  kept
 }
 
 inline fn Board.list_moves(edit self, track: Track, starts: u64) {

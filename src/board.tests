@@ -12,7 +12,13 @@ fn check_against_scratch(puzzle: Puzzle, seed: Int, max_length: Size) {
 
     id = rng.choice(board.moves) else return
     plain.play(board.describe(id))
-    board.play(id)
+    before = copy board.moves
+    kept = board.play(id)
+    survivors = before.filter(move => board.moves.has(move))
+    expect board.moves[..survivors.size] == survivors
+    if before.size <= 64 {
+      for index, move in before { expect ((kept >> index) & 1 == 1) == survivors.has(move) }
+    }
   }
 }
 
@@ -67,7 +73,7 @@ test "a line can span the paper" {
 test "restoring a board undoes its moves" {
   start = Board(cross(5))
   var board = copy start
-  for _ in 0..10 { board.play(board.moves[0]) }
+  for _ in 0..10 { _ = board.play(board.moves[0]) }
   board.restore(start)
   expect board == start
 }

@@ -7,6 +7,7 @@
 // The turns are cut into blocks of eight. A block has an entry for each move that's legal in any of
 // its turns, in the order of the move list, and eight entries make a tile. A move that outlives its
 // block gets another entry in the next, which carries on its sum.
+import cpu/filters
 import cpu/simd
 import cpu/simd512
 import ./board { LineId, line_count }
@@ -61,12 +62,15 @@ pub fn Lesson.new() -> Lesson {
 
 // Replaces the lesson with this game.
 pub simd fn Lesson.study(edit self, game: Playout) {
+  simd512.enable()
   (@tile_count, @widest_block, @move_count) = (1, 0, 0)
   @totals.clear()
   @make_room(move_padding)
 
   var carried: Size = 0
-  for first in 0..game.length() by 8 { carried = @add_block(game, first, carried) }
+  for first in 0..game.length by 8 {
+    carried = @add_small_block(game, first, carried) else @add_block(game, first, carried)
+  }
 
   @moves[@move_count..@move_count + move_padding].fill(no_line)
   @last_places[@move_count..@move_count + move_padding].fill(0)
@@ -77,7 +81,7 @@ fn Lesson.add_block(edit self, game: Playout, first: Size, carried: Size) -> Siz
   start = 8 * @tile_count
   var end = start
   @legal_places.clear()
-  for turn in first..min(first + 8, game.length()) {
+  for turn in first..min(first + 8, game.length) {
     options = game.options_at(turn)
     @make_room(end + 2 * options.size + move_padding + 8)
     for id in options[@legal_places.size..] {
@@ -99,7 +103,7 @@ fn Lesson.add_block(edit self, game: Playout, first: Size, carried: Size) -> Siz
 
 // The moves that stay legal after a turn keep their order, and come first in the next turn's list.
 inline fn Lesson.retire_moves(edit self, game: Playout, turn: Size) {
-  next = if turn + 1 < game.length() { game.options_at(turn + 1) } else { game.options[..0] }
+  next = if turn + 1 < game.length { game.options_at(turn + 1) } else { game.options[..0] }
   played = game.move_at(turn)
   var kept = 0
   for index, id in game.options_at(turn) {
@@ -115,6 +119,75 @@ inline fn Lesson.retire_moves(edit self, game: Playout, turn: Size) {
 
   @legal_places.truncate(kept)
 }
+
+// Like `add_block`, but it keeps the block's entries in the bits of a word, so it returns none if
+// there are more than 63.
+inline fn Lesson.add_small_block(edit self, game: Playout, first: Size, carried: Size) -> Size? {
+  start = 8 * @tile_count
+  @make_room(start + 192)
+  edit lines = @lines[start..start + 96]
+  var spans = [u8(0); 64], turn_bit = [u8(1); 64], count = 0, at = game.start(first)
+  var listed: u64 = 0, legal: u64 = 0, played: u64 = 0
+
+  // A move opens at most 20 others, so only the first turn can have over 32 to list.
+  lines[32..64].copy_from(game.options[at + 32..at + 64])
+  for turn in game.turns[first..min(first + 8, game.length)] {
+    new_from = at + legal.count_ones()
+    lines[count..count + 32].copy_from(game.options[new_from..new_from + 32])
+    at = turn.end
+    count += at - new_from
+    if not 0 <= count < 64 { return none }
+
+    legal |= ((u64(1) << count) - 1) ^ listed
+    listed |= legal
+    for k in 0..64 {
+      spans[k] = if has_lane(legal, k) { spans[k] +% turn_bit[k] } else { spans[k] }
+    }
+
+    for k in 0..64 { turn_bit[k] = turn_bit[k] +% turn_bit[k] }
+    played |= simd.deposit_bits(u64(1) << turn.chosen, legal)
+    legal = simd.deposit_bits(turn.kept, legal)
+  }
+
+  @spans[start..start + 64].copy_from(spans)
+  @carries[start + carried..start + carried + 64].fill(0)
+  @end_block(count)
+  @list_retired(start, listed & ~legal, played)
+  _ = append_places(start, legal, edit @carries, 8 * @tile_count)
+  legal.count_ones()
+}
+
+inline fn Lesson.list_retired(edit self, start: Size, retired: u64, played: u64) {
+  var end = @move_count
+  for from in [0, 32] {
+    var moves = [u16(0); 32]
+    lines = @lines[start + from..start + from + 32]
+    for k in 0..32 {
+      moves[k] = if has_lane(played >> from, k) { lines[k] +% played_flag } else { lines[k] }
+    }
+
+    end = filters.append_selected_u16(moves, (retired >> from) & 0xffff_ffff, edit @moves, end)
+  }
+
+  @move_count = append_places(start, retired, edit @last_places, @move_count)
+}
+
+// Writes the places of the selected entries after `end`, and returns the new end.
+inline fn append_places(start: Size, selected: u64, edit places: [Place], end: Size) -> Size {
+  edit room = places[end..end + 64]
+  var count = 0
+  for quarter in 0..4 {
+    var row = [Place(start); 16]
+    for k in 0..16 { row[k] = row[k] +% Place(16 * quarter + k) }
+    mask = (selected >> (16 * quarter)) & 0xffff
+    room[count..count + 16].copy_from(filters.compress_u32(row, mask))
+    count += mask.count_ones()
+  }
+
+  end + count
+}
+
+inline fn has_lane(mask: u64, lane: Int) -> Bool { (mask >> lane) & 1 != 0 }
 
 inline fn Lesson.end_block(edit self, entry_count: Size) {
   tiles = entry_count.ceil_div(8)

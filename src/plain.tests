@@ -26,7 +26,7 @@ pub fn PlainPlayer.play(edit self, policy: PlainPolicy) -> PlainPlayout {
 
     playout.moves.push(board.moves[chosen])
     playout.options.push(board.moves)
-    board.play(board.moves[chosen])
+    _ = board.play(board.moves[chosen])
   }
 
   playout

@@ -14,7 +14,7 @@ pub fn Player.new(take opening: Board, rng: Rng) -> Player {
 // Plays until no move remains, and overwrites `playout` with that game.
 pub simd fn Player.play(edit self, policy: Policy, edit playout: Playout) {
   @board.restore(@opening)
-  playout.clear()
+  playout.length = 0
   while not @board.moves.is_empty() {
     @running_totals.grow_to(@board.moves.size, 0.0)
     var total = 0.0
@@ -27,7 +27,8 @@ pub simd fn Player.play(edit self, policy: Policy, edit playout: Playout) {
     var chosen = 0
     while @running_totals[chosen] < target { chosen += 1 }
 
-    playout.add_turn(@board.moves, chosen)
-    @board.play(@board.moves[chosen])
+    option_count = @board.moves.size
+    playout.begin_turn(@board.moves)
+    playout.end_turn(option_count, chosen, kept: @board.play(@board.moves[chosen]))
   }
 }

@@ -1,37 +1,49 @@
 // A game, with the choice that it had at each turn, so that learning needn't replay it.
 import ./board { LineId }
 
+// Vector code may read or write this many options from the start of any turn's.
+pub const spare_options = 96
+
 pub data Turn {
-  end: u32,     // Where the turn's options end.
-  chosen: u16,  // Which of them was played.
+  end: u32 = 0,     // Where the turn's options end.
+  chosen: u16 = 0,  // Which of them was played.
+  kept: u64 = 0,    // Which of them stayed legal, if there were at most 64.
 }
 
+// The lists are longer than the game, and are written over by the next one.
 pub data Playout {
   options: List<LineId> = [],  // Each turn's legal moves, one turn after another.
   turns: List<Turn> = [],
+  length: Size = 0,
 }
 
-pub fn Playout.length(self) -> Size { @turns.size }
-
 // A measure of the time that the game took to play.
-pub fn Playout.work(self) -> Size { @start(@length()) }
+pub fn Playout.work(self) -> Size { @start(@length) }
+
+// Where a turn's options start.
+pub fn Playout.start(self, turn: Size) -> Size {
+  if turn == 0 { 0 } else { @turns[turn - 1].end }
+}
 
 pub fn Playout.options_at(self, turn: Size) -> [LineId] { @options[@start(turn)..@start(turn + 1)] }
 
 pub fn Playout.move_at(self, turn: Size) -> LineId { @options[@start(turn) + @turns[turn].chosen] }
 
-pub fn Playout.moves(self) -> List<LineId> { List.filled_by(@length(), turn => @move_at(turn)) }
+pub fn Playout.moves(self) -> List<LineId> { List.filled_by(@length, turn => @move_at(turn)) }
 
-pub fn Playout.clear(edit self) {
-  @options.clear()
-  @turns.clear()
+pub inline fn Playout.begin_turn(edit self, options: [LineId]) {
+  start = @work()
+  @make_room(start + options.size)
+  @options[start..start + options.size].copy_from(options)
 }
 
-pub inline fn Playout.add_turn(edit self, options: [LineId], chosen: Size) {
-  @options.extend(options)
-  @turns.push(Turn { end: u32(@options.size), chosen: u16(chosen) })
+pub inline fn Playout.end_turn(edit self, option_count: Size, chosen: Size, kept: u64) {
+  @turns[@length] = Turn { end: u32(@work() + option_count), chosen: u16(chosen), kept }
+  @length += 1
 }
 
-fn Playout.start(self, turn: Size) -> Size {
-  if turn == 0 { 0 } else { @turns[turn - 1].end }
+// Makes room for one more turn, and for options up to `end`.
+pub inline fn Playout.make_room(edit self, end: Size) {
+  if @turns.size == @length { @turns.grow_by(32, Turn {}) }
+  if @options.size < end + spare_options { @options.grow_to(end + 4 * spare_options, 0) }
 }

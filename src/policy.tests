@@ -38,7 +38,7 @@ fn plain_adapt(logs: Map<LineId, F64>, opening: Board, moves: [LineId]) -> Map<L
       adapted.get_or_insert(id, 0.0) -= (logs.get(id) else 0.0).exp() / total
     }
 
-    board.play(move)
+    _ = board.play(move)
   }
 
   adapted
@@ -48,7 +48,7 @@ test "a playout makes legal moves until there are none" (seed: Int, lines_may_to
   var player = new_player(cross(4, lines_may_touch), seed), board = copy player.opening
   for move in player.next_playout(Policy.uniform()).moves() {
     expect board.moves.has(move)
-    board.play(move)
+    _ = board.play(move)
   }
 
   expect board.moves.is_empty()
@@ -91,7 +91,7 @@ test "weights at their limits stay usable" {
 
   for _ in 0..5 {
     policy.learn(player.next_playout(Policy.uniform()))
-    expect player.next_playout(policy).length() >= 20  // No game on this cross is shorter.
+    expect player.next_playout(policy).length >= 20  // No game on this cross is shorter.
   }
 
   expect policy.all_weights().all(weight => min_weight <= weight <= max_weight)
@@ -121,7 +121,7 @@ fn check_against_plain(puzzle: Puzzle, seed: Int, playout_count: Int) {
     expect playout.moves() == plain_playout.moves
     expect playout.work() == plain_playout.options.sum(options => options.size)
 
-    if playout.length() >= plain_best.moves.size {
+    if playout.length >= plain_best.moves.size {
       lesson.study(playout)
       plain_best = plain_playout
     }

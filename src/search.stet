@@ -58,7 +58,7 @@ pub fn Search.best_game(self) -> Game {
   var board = copy @player.opening, played = Game(@puzzle)
   for id in @best_moves {
     played.play(board.describe(id)) catch _ { panic("the search made an illegal move") }
-    board.play(id)
+    _ = board.play(id)
   }
 
   played
@@ -68,14 +68,14 @@ pub fn Search.best_game(self) -> Game {
 pub fn Search.step(edit self) -> Int {
   @player.play(@policy, edit @latest)
   @playout_count += 1
-  if @latest.length() > @best_moves.size { @best_moves = @latest.moves() }
+  if @latest.length > @best_moves.size { @best_moves = @latest.moves() }
   work = @latest.work()
 
   for height in 0..@levels.size {
     edit level = @levels[height]
 
     // Accepting a tie lets the search drift among games of the same length.
-    is_accepted = level.runs == 0 or @latest.length() >= level.best.length()
+    is_accepted = level.runs == 0 or @latest.length >= level.best.length
     if is_accepted { swap(edit level.best, edit @latest) }
 
     level.runs += 1

@@ -11,13 +11,13 @@ fn plain_search(
   var best = Playout {}
   if height == 0 {
     player.play(policy, edit best)
-    lengths.push(best.length())
+    lengths.push(best.length)
     return best
   }
 
   for _ in 0..iterations {
     found = plain_search(edit player, height - 1, iterations, policy, edit lengths)
-    if found.length() >= best.length() { best = found }
+    if found.length >= best.length { best = found }
     var lesson = Lesson()
     lesson.study(best)
     policy.adapt(edit lesson)

@@ -7,7 +7,7 @@
 import ./game { Direction, Line, Move }
 import ./puzzle { LineLength, Point, Puzzle, paper_side }
 
-const track_count = 4 * paper_side
+pub const track_count = 4 * paper_side
 pub const line_count = track_count * paper_side
 
 // A line's track times 64, plus the bit where it starts. A legal line has just one empty point, so
@@ -18,17 +18,19 @@ type Track = Int where 0 <= it < track_count
 type Bit = Int where 0 <= it < paper_side
 
 // Each array has a word for each track.
-type Masks {
+pub data Masks {
   dots: [u64; track_count],
   allowed: [u64; track_count],  // The starts of the lines that fit, and run into no earlier line.
   legal: [u64; track_count],    // The allowed lines that have exactly one empty point.
 }
 
 pub type Board {
-  line_length: LineLength,
-  clash_distance: Bit,  // Lines on a track clash if their starts are no further apart than this.
-  margin: Point,        // Where the puzzle's origin is on the paper.
-  masks: Masks,
+  pub readonly line_length: LineLength,
+
+  // Lines on a track clash if their starts are no further apart than this.
+  pub readonly clash_distance: Bit,
+  margin: Point,  // Where the puzzle's origin is on the paper.
+  pub readonly masks: Masks,
   pub readonly moves: List<LineId>,
 }
 
@@ -65,14 +67,33 @@ pub fn Board.restore(edit self, position: Board) {
   @moves.extend(position.moves)
 }
 
+// Takes up a game of the same puzzle that has been played elsewhere.
+pub fn Board.resume(
+  edit self,
+  dots: [u64; track_count],
+  allowed: [u64; track_count],
+  moves: [LineId],
+) {
+  @masks.dots = dots
+  @masks.allowed = allowed
+  @masks.legal.fill(0)
+  for id in moves { @masks.legal[Int(id) >> 6] |= u64(1) << (Int(id) & 63) }
+  @moves.clear()
+  @moves.extend(moves)
+}
+
 // The move has to be one of `moves`. Those that stay legal keep their order, and new ones follow
 // them. If there were at most 64, the result has a bit for each that stayed.
 pub inline fn Board.play(edit self, id: LineId) -> u64 {
   (track, start) = (Int(id) >> 6, Int(id) & 63)
   (x, y) = locate(track, @empty_bit(id))
 
-  @masks.allowed[track] &= ~bits_between(max(start - @clash_distance, 0), start + @clash_distance)
+  @masks.allowed[track] &= ~@clashing_starts(start)
   @add_dot(x, y)
+}
+
+pub inline fn Board.clashing_starts(self, start: Bit) -> u64 {
+  bits_between(max(start - @clash_distance, 0), start + @clash_distance)
 }
 
 // Returns a legal move in the puzzle's own coordinates.
@@ -158,7 +179,7 @@ fn centering_margin(coordinates: [Int]) -> Int {
 
 // Returns x and y. The tables say how far a step to the next track or the next bit goes, if the
 // paper's points are numbered row by row. That takes no branch on the direction.
-inline fn locate(track: Track, bit: Bit) -> (Bit, Bit) {
+pub inline fn locate(track: Track, bit: Bit) -> (Bit, Bit) {
   direction = track >> 6
   cell = (track & 63) * [64, 1, 64, 64][direction] + bit * [1, 64, 65, -63][direction]
   (cell & 63, (cell >> 6) & 63)

@@ -1,4 +1,5 @@
 // Runs independent searches on all cores, a short round at a time.
+import chip { VectorWidth }
 import random
 import ./game { Game }
 import ./puzzle { Puzzle }
@@ -17,13 +18,14 @@ pub data Plan {
   searches: SearchCount,
   seed: Int,
   max_playouts: PlayoutLimit?,  // For each search.
+  width: VectorWidth,
 }
 
 pub type Hunt { searches: List<Search>, max_playouts: PlayoutLimit? } where searches.size > 0
 
 pub fn Hunt.new(puzzle: Puzzle, plan: Plan) -> Hunt {
   searches = List.filled_by(plan.searches, index => {
-    Search(puzzle, plan.levels, plan.iterations, random.stream(plan.seed, index))
+    Search(puzzle, plan.levels, plan.iterations, random.stream(plan.seed, index), plan.width)
   })
 
   Hunt { searches, max_playouts: plan.max_playouts }

@@ -1,13 +1,20 @@
 import ./helpers { cross, drawn }
 
-const plan = Plan { levels: 2, iterations: 5, searches: 3, seed: 9, max_playouts: 12 }
+const plan = Plan {
+  levels: 2,
+  iterations: 5,
+  searches: 3,
+  seed: 9,
+  max_playouts: 12,
+  width: :bytes64,
+}
 
 test "a hunt reports the best of its searches, each of which has its own random numbers" {
   var hunt = Hunt(cross(5), plan)
   while not hunt.is_finished() { hunt.run_round() }
 
   lengths = List.filled_by(3, index => {
-    var alone = Search(cross(5), 2, 5, random.stream(9, index))
+    var alone = Search(cross(5), 2, 5, random.stream(9, index), :bytes32)
     for _ in 0..12 { _ = alone.step() }
     alone.best_length()
   })

@@ -3,6 +3,7 @@ import masks
 import cpu/simd
 import cpu/simd512
 import ./board { LineId, line_count }
+import ./keys { Key, key_of }
 import ./lesson { Lesson, move_padding, played_flag }
 
 // Weights are held within these, so that no sum or quotient of them can overflow or reach 0.
@@ -12,10 +13,14 @@ const max_weight = 1e100
 // This makes the learning rate 1.
 const played_factor = F64(1).exp()
 
+// The spare keys let a row be read from any line.
+pub type KeyTable = [Key; line_count + 8]
+
 // A legal move is chosen in proportion to its weight. The usual description keeps the logarithms,
 // but this way a playout never has to call exp.
 pub type Policy {
   weights: Box<[F64; line_count]>,
+  pub readonly keys: Box<KeyTable>,  // These follow the weights.
 
   // A search only meets a small part of the paper's lines, and the rest keep a weight of 1.
   met: List<LineId>,
@@ -28,10 +33,35 @@ pub type Snapshot { weights: List<F64> }
 pub fn Snapshot.uniform() -> Snapshot { Snapshot { weights: [] } }
 
 pub fn Policy.uniform() -> Policy {
-  Policy { weights: Box.of([1.0; line_count]), met: [], met_bits: [0; line_count / 64] }
+  var table = Box.of([Key(0); line_count + 8])
+  for id in 0..line_count { table[id] = key_of(LineId(id), 1.0) }
+  Policy {
+    weights: Box.of([1.0; line_count]),
+    keys: table,
+    met: [],
+    met_bits: [0; line_count / 64],
+  }
 }
 
-pub inline fn Policy.weight(self, id: LineId) -> F64 { @weights[Int(id)] }
+inline fn Policy.weight(self, id: LineId) -> F64 { @weights[Int(id)] }
+
+// Returns which of the options a draw from 0 to 1 picks. `running_totals` is scratch space.
+pub inline fn Policy.choose(
+  self,
+  options: [LineId],
+  draw: F64,
+  edit running_totals: [F64],
+) -> Size {
+  var total = 0.0
+  for index, id in options {
+    total += @weight(id)
+    running_totals[index] = total
+  }
+
+  var chosen = 0
+  while running_totals[chosen] < draw * total { chosen += 1 }
+  chosen
+}
 
 pub fn Policy.save_to(self, edit snapshot: Snapshot) {
   snapshot.weights.grow_to(@met.size, 1.0)
@@ -39,8 +69,15 @@ pub fn Policy.save_to(self, edit snapshot: Snapshot) {
 }
 
 // The snapshot has to be uniform, or one of this policy's own.
-pub fn Policy.restore(edit self, snapshot: Snapshot) {
-  for index, id in @met { @weights[Int(id)] = snapshot.weights.get(index) else 1.0 }
+pub simd fn Policy.restore(edit self, snapshot: Snapshot) {
+  for index in 0..@met.size {
+    @set_weight(@met[index], snapshot.weights.get(index) else 1.0)
+  }
+}
+
+inline fn Policy.set_weight(edit self, id: LineId, weight: F64) {
+  @weights[Int(id)] = weight
+  @keys[Int(id)] = key_of(id, weight)
 }
 
 inline fn Policy.meet(edit self, id: LineId) {
@@ -104,7 +141,10 @@ inline fn Policy.read_updates(self, lesson: Lesson, at: Size, edit updates: Upda
 }
 
 inline fn Policy.set_weights(edit self, moves: [u16], weights: [F64; lanes]) {
-  for k in 0..lanes { @weights[Int(line_of(moves[k]))] = weights[k] }
+  var row = [Key(0); lanes]
+  for k in 0..lanes { row[k] = key_of(line_of(moves[k]), weights[k]) }
+  for k in 0..lanes { @weights[Int(keys.id_of(row[k]))] = weights[k] }
+  for k in 0..lanes { @keys[Int(keys.id_of(row[k]))] = row[k] }
 }
 
 inline fn line_of(move: u16) -> LineId { move & (line_count - 1) }

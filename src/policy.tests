@@ -1,3 +1,4 @@
+import chip { VectorWidth }
 import random
 import ./board { Board }
 import ./helpers { cross, drawn }
@@ -6,7 +7,9 @@ import ./player { Player }
 import ./playout { Playout }
 import ./puzzle { Point, Puzzle }
 
-fn new_player(puzzle: Puzzle, seed: Int) -> Player { Player(Board(puzzle), random.new(seed)) }
+fn new_player(puzzle: Puzzle, seed: Int, width: VectorWidth = :bytes64) -> Player {
+  Player(Board(puzzle), random.new(seed), width)
+}
 
 fn Player.next_playout(edit self, policy: Policy) -> Playout {
   var playout = Playout {}
@@ -14,9 +17,9 @@ fn Player.next_playout(edit self, policy: Policy) -> Playout {
   playout
 }
 
-fn Policy.set_weight(edit self, id: LineId, weight: F64) {
+fn Policy.give_weight(edit self, id: LineId, weight: F64) {
   @meet(id)
-  @weights[Int(id)] = weight
+  @set_weight(id, weight)
 }
 
 fn Policy.learn(edit self, game: Playout) {
@@ -58,7 +61,7 @@ test "moves are chosen in proportion to their weights" {
   var player = new_player(drawn("ooo.ooo", 4), 1), policy = Policy.uniform()
   options = copy player.opening.moves
   expect options.size == 6
-  for index, id in options { policy.set_weight(id, F64(index + 1)) }
+  for index, id in options { policy.give_weight(id, F64(index + 1)) }
 
   var counts = Map<LineId, Int>()
   for _ in 0..21_000 { counts.increment(player.next_playout(policy).move_at(0)) }
@@ -86,7 +89,7 @@ test "adapting agrees with the published algorithm" {
 test "weights at their limits stay usable" {
   var player = new_player(cross(5), 1), policy = Policy.uniform()
   for id in 0..line_count {
-    policy.set_weight(LineId(id), if id % 3 == 0 { max_weight } else { min_weight })
+    policy.give_weight(LineId(id), if id % 3 == 0 { max_weight } else { min_weight })
   }
 
   for _ in 0..5 {
@@ -114,7 +117,8 @@ test "a snapshot brings back its weights, even for lines that were met later" {
 
 // Plays and learns as a search's lowest level does, beside the plain version.
 fn check_against_plain(puzzle: Puzzle, seed: Int, playout_count: Int) {
-  var player = new_player(puzzle, seed), policy = Policy.uniform(), lesson = Lesson()
+  var player = new_player(puzzle, seed, each(:bytes32, :bytes64)), policy = Policy.uniform()
+  var lesson = Lesson()
   var plain = PlainPlayer(puzzle, seed), plain_policy = PlainPolicy {}, plain_best = PlainPlayout {}
   for _ in 0..playout_count {
     (playout, plain_playout) = (player.next_playout(policy), plain.play(plain_policy))
@@ -137,6 +141,28 @@ fn check_against_plain(puzzle: Puzzle, seed: Int, playout_count: Int) {
 
 test "the games and weights are the plain version's, on the cross" {
   check_against_plain(cross(each(4, 5, 6), each(true, false)), 1, 30)
+}
+
+// Keys are F32s, so most of these weights are too large or too small for one.
+test "the games are the plain version's, with weights of every size" (seed: Int) {
+  var policy = Policy.uniform(), plain_policy = PlainPolicy {}, rng = random.new(seed)
+  (middle, spread) = (F64(rng.between(-60, 60)), F64(rng.below(40)))
+  levels = List.filled_by(61, _ => F64(10).pow(middle + spread * (2.0 * rng.float() - 1.0)))
+  for id in 0..line_count {
+    policy.set_weight(LineId(id), levels[id % 61])
+    plain_policy.weights[id] = levels[id % 61]
+  }
+
+  var player = new_player(cross(5), seed), plain = PlainPlayer(cross(5), seed)
+  for _ in 0..3 {
+    expect player.next_playout(policy).moves() == plain.play(plain_policy).moves
+  }
+}
+
+// These games outgrow a sprint's list, and go on until they've filled the paper.
+test "the games and weights are the plain version's, with short lines" {
+  set_time_limit(120s)
+  check_against_plain(each(drawn("o", 2), drawn("oo\noo", 3, false)), 1, 1)
 }
 
 // Hundreds of moves are legal at once here, so a block of turns has many tiles.

@@ -16,6 +16,8 @@ import ./playout { Playout }
 // Where an entry is. The first tile is left empty, so the sum at place 0 is always 0.
 pub type Place = u32
 
+const first_place = 8
+
 // This is added to the id of a move that was played.
 pub const played_flag: u16 = 0x8000
 
@@ -30,10 +32,7 @@ pub type Lesson {
   carries: List<Place>,  // The move's entry in the block before, or 0.
   sums: List<F64>,
 
-  blocks: List<u16>,       // Each tile's block.
-  totals: List<[F64; 8]>,  // For each block, its turns' total weights.
-  tile_count: Size,
-  widest_block: Size,  // In tiles.
+  block_ends: List<Size>,  // Each block is padded to whole tiles.
 
   // Each move that was ever legal, and the entry that ends up with its whole sum.
   pub readonly moves: List<u16>,
@@ -49,10 +48,7 @@ pub fn Lesson.new() -> Lesson {
     spans: [],
     carries: [],
     sums: [],
-    blocks: [],
-    totals: [],
-    tile_count: 1,
-    widest_block: 0,
+    block_ends: [],
     moves: [],
     last_places: [],
     move_count: 0,
@@ -63,8 +59,8 @@ pub fn Lesson.new() -> Lesson {
 // Replaces the lesson with this game.
 pub simd fn Lesson.study(edit self, game: Playout) {
   simd512.enable()
-  (@tile_count, @widest_block, @move_count) = (1, 0, 0)
-  @totals.clear()
+  @block_ends.clear()
+  @move_count = 0
   @make_room(move_padding)
 
   var carried: Size = 0
@@ -78,7 +74,7 @@ pub simd fn Lesson.study(edit self, game: Playout) {
 
 // The block's first `carried` entries have their carries already. Returns how many the next has.
 fn Lesson.add_block(edit self, game: Playout, first: Size, carried: Size) -> Size {
-  start = 8 * @tile_count
+  start = @entry_count()
   var end = start
   @legal_places.clear()
   for turn in first..min(first + 8, game.length) {
@@ -96,8 +92,8 @@ fn Lesson.add_block(edit self, game: Playout, first: Size, carried: Size) -> Siz
   }
 
   @spans[end..end.round_up(8)].fill(0)
-  @end_block(end - start)
-  @carries[8 * @tile_count..8 * @tile_count + @legal_places.size].copy_from(@legal_places)
+  next = @end_block(end)
+  @carries[next..next + @legal_places.size].copy_from(@legal_places)
   @legal_places.size
 }
 
@@ -123,7 +119,7 @@ inline fn Lesson.retire_moves(edit self, game: Playout, turn: Size) {
 // Like `add_block`, but it keeps the block's entries in the bits of a word, so it returns none if
 // there are more than 63.
 inline fn Lesson.add_small_block(edit self, game: Playout, first: Size, carried: Size) -> Size? {
-  start = 8 * @tile_count
+  start = @entry_count()
   @make_room(start + 192)
   edit lines = @lines[start..start + 96]
   var spans = [u8(0); 64], turn_bit = [u8(1); 64], count = 0, at = game.start(first)
@@ -151,9 +147,9 @@ inline fn Lesson.add_small_block(edit self, game: Playout, first: Size, carried:
 
   @spans[start..start + 64].copy_from(spans)
   @carries[start + carried..start + carried + 64].fill(0)
-  @end_block(count)
+  next = @end_block(start + count)
   @list_retired(start, listed & ~legal, played)
-  _ = append_places(start, legal, edit @carries, 8 * @tile_count)
+  _ = append_places(start, legal, edit @carries, next)
   legal.count_ones()
 }
 
@@ -189,12 +185,12 @@ inline fn append_places(start: Size, selected: u64, edit places: [Place], end: S
 
 inline fn has_lane(mask: u64, lane: Int) -> Bool { (mask >> lane) & 1 != 0 }
 
-inline fn Lesson.end_block(edit self, entry_count: Size) {
-  tiles = entry_count.ceil_div(8)
-  @blocks[@tile_count..@tile_count + tiles].fill(u16(@totals.size))
-  @totals.push([0.0; 8])
-  @tile_count += tiles
-  @widest_block = max(@widest_block, tiles)
+inline fn Lesson.entry_count(self) -> Size { @block_ends.last() else first_place }
+
+// Returns where the next block starts.
+inline fn Lesson.end_block(edit self, end: Size) -> Size {
+  @block_ends.push(end.round_up(8))
+  end.round_up(8)
 }
 
 inline fn Lesson.make_room(edit self, entry_count: Size) {
@@ -206,7 +202,6 @@ fn Lesson.grow(edit self, size: Size) {
   @spans.grow_to(size, 0)
   @carries.grow_to(size, 0)
   @sums.grow_to(size, 0.0)
-  @blocks.grow_to(size / 8, 0)
   @moves.grow_to(size, 0)
   @last_places.grow_to(size, 0)
 }
@@ -215,55 +210,52 @@ fn Lesson.grow(edit self, size: Size) {
 pub simd fn Lesson.add_up(edit self, weights: [F64; line_count]) {
   simd512.enable()
   simd.enable_gathers()
-  for edit totals in @totals { totals = [0.0; 8] }
-
-  size = 8 * @tile_count
+  size = @entry_count()
   (lines, spans, carries) = (@lines[..size], @spans[..size], @carries[..size])
-  blocks = @blocks[..@tile_count]
   edit sums = @sums[..size]
 
-  // A sum has to wait for its last term, so the two kinds are overlapped, a whole block apart.
-  lag = max(@widest_block, 8)
-  for tile in 1..blocks.size + lag {
-    if tile < blocks.size {
-      (at, block) = (8 * tile, Int(blocks[tile]))
-      add_weights(edit @totals[block], weights, lines[at..at + 8], spans.load_le64(at))
+  // A sum has to wait for its last term, so each block's totals overlap the scales of the one
+  // before.
+  var start = first_place, middle = first_place, scales = [0.0; 8]
+  for block in 0..=@block_ends.size {
+    end = @block_ends.get(block) else size
+    var totals = [0.0; 8]
+    for at in middle..end by 8 {
+      totals = add_weights(totals, weights, lines[at..at + 8], spans.load_le64(at))
     }
 
-    if tile > lag {
-      (at, block) = (8 * (tile - lag), Int(blocks[tile - lag]))
+    for at in start..middle by 8 {
       carried = gather<8>(sums, carries[at..at + 8])
-      sums[at..at + 8].copy_from(add_scales(carried, @totals[block], spans.load_le64(at)))
+      sums[at..at + 8].copy_from(add_scales(carried, scales, spans.load_le64(at)))
     }
+
+    for turn in 0..8 { scales[turn] = 1.0 / totals[turn] }
+    (start, middle) = (middle, end)
   }
 }
 
 // Each lane is a turn.
 inline fn add_weights(
-  edit totals: [F64; 8],
+  before: [F64; 8],
   weights: [F64; line_count],
   lines: [LineId],
   spans: u64,
-) {
-  var row = copy totals
+) -> [F64; 8] {
+  var totals = copy before
   for entry in 0..8 {
     weight = weights[Int(lines[entry])]
     for turn in 0..8 {
-      row[turn] = if spans & span_bits.by_entry[entry][turn] != 0 {
-        row[turn] + weight
-      } else {
-        row[turn]
-      }
+      is_legal = spans & span_bits.by_entry[entry][turn] != 0
+      totals[turn] = if is_legal { totals[turn] + weight } else { totals[turn] }
     }
   }
 
-  totals = row
+  totals
 }
 
 // Each lane is a move.
-inline fn add_scales(carried: [F64; 8], totals: [F64; 8], spans: u64) -> [F64; 8] {
-  var scales = [0.0; 8], sums = copy carried
-  for turn in 0..8 { scales[turn] = 1.0 / totals[turn] }
+inline fn add_scales(carried: [F64; 8], scales: [F64; 8], spans: u64) -> [F64; 8] {
+  var sums = copy carried
   for turn in 0..8 {
     for entry in 0..8 {
       is_legal = spans & span_bits.by_turn[turn][entry] != 0

@@ -26,9 +26,12 @@
 - A hunt checks its record file before it starts, and creates it with an empty game if it's missing.
   A file that it can't use, even an empty one, is left as it is.
 - A better game is saved as soon as it's found. If that fails, the hunt draws that game and stops.
+- Of equally long games, a hunt with `--playouts` keeps the one that took its search the least work,
+  counted in rounds, and then the one from the first search. So there, a game counts as found once
+  every search has done that much work, or when the hunt is ended early.
 - A hunt draws the saved record if it didn't beat it. It doesn't start its search from that record.
-- A hunt that's ended by Ctrl-C or SIGTERM exits with 0. It looks at signals and the clock between
-  rounds, which take about a tenth of a second, so it always plays at least one game.
+- A hunt that's ended by Ctrl-C or SIGTERM exits with 0. It looks at signals and the clock about ten
+  times a second, but it always plays at least one game.
 - When a search's top level finishes, it starts afresh, until the hunt's time or playouts run out.
 - In a record, x counts to the right and y down, from the top left of the starting dots.
 - A line has 2 to 64 dots. The default cross fits on the paper for lines of up to 23.

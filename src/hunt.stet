@@ -1,13 +1,22 @@
-// Runs independent searches on all cores, a short round at a time.
+// Runs independent searches on all cores, for a short while at a time.
+//
+// No search waits for another, so which of them gets further is down to chance. But each one's work
+// is counted in rounds, and of two equally long games, the one from the earlier round wins, and
+// then the one from the earlier search. That's how a seed always gives the same game.
 import chip { VectorWidth }
+import parallel
 import random
+import ./board { Board, LineId }
 import ./game { Game }
 import ./puzzle { Puzzle }
 import ./search { Iterations, LevelCount, Search }
 
-// About a tenth of a second on four cores. Rounds are measured in work and not in time, so that a
-// seed always gives the same games.
+// The searches share this. Changing it would change which game a seed gives.
 const work_per_round = 20_000_000
+
+// For each core that's busy, these take about a tenth of a second and about a millisecond.
+const work_per_run = 20_000_000
+const work_per_job = 250_000
 
 pub type SearchCount = Int where 1 <= it <= 1024
 pub type PlayoutLimit = Int where it >= 1
@@ -21,34 +30,121 @@ pub data Plan {
   width: VectorWidth,
 }
 
-pub type Hunt { searches: List<Search>, max_playouts: PlayoutLimit? } where searches.size > 0
+// A game that was the longest of its search at the time.
+type Find { moves: List<LineId>, round: Int, search_index: Int }
 
-pub fn Hunt.new(puzzle: Puzzle, plan: Plan) -> Hunt {
-  searches = List.filled_by(plan.searches, index => {
-    Search(puzzle, plan.levels, plan.iterations, random.stream(plan.seed, index), plan.width)
+fn Find.rank(self) -> (Int, Int, Int) { (@moves.size, -@round, -@search_index) }
+
+type Runner {
+  search: Search,
+  index: Int,
+  max_playouts: PlayoutLimit?,
+  round_size: Int,
+  round: Int = 0,
+  round_work: Int = 0,
+  finds: List<Find> = [],  // Those that the hunt hasn't weighed yet.
+}
+
+fn Runner.is_finished(self) -> Bool { @search.playout_count == @max_playouts }
+
+// Runs until it has done this much work, or its round ends. Returns the work that it did.
+fn Runner.run(edit self, most: Int) -> Int {
+  (length, wanted) = (@search.best_moves.size, min(most, @round_size - @round_work))
+  var work = 0
+  while work < wanted and not @is_finished() { work += @search.step() }
+  if @search.best_moves.size > length {
+    @finds.push(Find { moves: @search.best_moves, round: @round, search_index: @index })
+  }
+
+  @round_work += work
+  if @round_work >= @round_size { (@round, @round_work) = (@round + 1, 0) }
+  work
+}
+
+type Agenda { ready: Deque<Box<Runner>>, finished: List<Box<Runner>> = [], work_left: Int = 0 }
+
+fn Agenda.take_runner(edit self) -> Box<Runner>? {
+  if @work_left > 0 { @ready.pop_front() } else { none }
+}
+
+fn Agenda.put_back(edit self, take runner: Box<Runner>, work: Int) {
+  @work_left -= work
+  if runner.is_finished() { @finished.push(runner) } else { @ready.push_back(runner) }
+}
+
+pub type Hunt { puzzle: Puzzle, is_repeatable: Bool, agenda: Agenda, best: Find }
+
+pub fn Hunt.new(puzzle: Puzzle, plan: Plan, round_work: Int = work_per_round) -> Hunt {
+  opening = Board(puzzle)
+  runners = List.filled_by(plan.searches, index => {
+    rng = random.stream(plan.seed, index)
+    Box.of(Runner {
+      search: Search(opening, plan.levels, plan.iterations, rng, plan.width),
+      index,
+      max_playouts: plan.max_playouts,
+      round_size: round_work / plan.searches,
+    })
   })
 
-  Hunt { searches, max_playouts: plan.max_playouts }
+  Hunt {
+    puzzle,
+    is_repeatable: plan.max_playouts is not none,
+    agenda: Agenda { ready: Deque.of(runners) },
+    best: Find { moves: [], round: 0, search_index: 0 },
+  }
 }
 
-pub fn Hunt.run_round(edit self) {
-  (share, max_playouts) = (work_per_round / @searches.size, @max_playouts)
-  @searches.parallel_each((_, edit search) => {
-    var work = 0
-    while work < share and search.playout_count != max_playouts { work += search.step() }
-  })
+pub fn Hunt.run_awhile(edit self, core_count: Int) {
+  @agenda.work_left = work_per_run * min(core_count, @agenda.ready.size)
+  @agenda = parallel.work_through(
+    replace(edit @agenda, Agenda { ready: Deque() }),
+    at_once: core_count,
+    next: (edit agenda) => agenda.take_runner(),
+    run: (take runner) => {
+      var running = take runner
+      done = running.run(work_per_job)
+      (running, done)
+    },
+    finish: (edit agenda, take result) => {
+      (runner, done) = take result
+      agenda.put_back(runner, done)
+    },
+  )
+
+  @weigh_finds(@open_round())
 }
 
-pub fn Hunt.is_finished(self) -> Bool {
-  @searches.all(search => search.playout_count == @max_playouts)
+// Returns the first round whose games have to wait, since a search that's behind could still tie
+// them. A hunt that only ends by the clock can't be repeated anyway, so its games never wait.
+fn Hunt.open_round(self) -> Int? {
+  if @is_repeatable { @agenda.ready.map(runner => runner.round).min() } else { none }
 }
 
-pub fn Hunt.playout_count(self) -> Int { @searches.sum(search => search.playout_count) }
+// Lets every game count, when a hunt is ended early.
+pub fn Hunt.stop(edit self) { @weigh_finds(none) }
 
-pub fn Hunt.best_length(self) -> Size { @leader().best_length() }
+fn Hunt.weigh_finds(edit self, open_round: Int?) {
+  for index in 0..@agenda.ready.size { @agenda.ready[index].hand_in(edit @best, open_round) }
 
-pub fn Hunt.best_game(self) -> Game { @leader().best_game() }
-
-fn Hunt.leader(self) -> read Search {
-  @searches.max_by(search => search.best_length()) else panic("a hunt has at least one search")
+  for edit runner in @agenda.finished { runner.hand_in(edit @best, open_round) }
 }
+
+fn Runner.hand_in(edit self, edit best: Find, open_round: Int?) {
+  count = @finds.count(find => open_round is none or find.round < (open_round else 0))
+  for find in @finds[..count] {
+    if find.rank() > best.rank() { best = copy find }
+  }
+
+  @finds.remove_range(0, count)
+}
+
+pub fn Hunt.is_finished(self) -> Bool { @agenda.ready.is_empty() }
+
+pub fn Hunt.playout_count(self) -> Int {
+  @agenda.ready.map(runner => runner.search.playout_count).sum()
+    + @agenda.finished.sum(runner => runner.search.playout_count)
+}
+
+pub fn Hunt.best_length(self) -> Size { @best.moves.size }
+
+pub fn Hunt.best_game(self) -> Game { search.checked_game(@puzzle, @best.moves) }

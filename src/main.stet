@@ -85,8 +85,11 @@ fn run_hunt(chosen: Puzzle, options: HuntOptions, signals: SignalQueue) {
   var hunt = Hunt(chosen, plan), found_length = 0
   started = Clock.monotonic()
   loop {
-    hunt.run_round()
+    hunt.run_awhile(cores.count())
     elapsed = Clock.monotonic() - started
+    is_over = hunt.is_finished() or elapsed >= time_limit or signals.next(wait: 0s) is not none
+    if is_over { hunt.stop() }
+
     if hunt.best_length() > found_length {
       found_length = hunt.best_length()
       report_progress(elapsed, "found a game of {count_moves(found_length)}")
@@ -100,7 +103,7 @@ fn run_hunt(chosen: Puzzle, options: HuntOptions, signals: SignalQueue) {
       }
     }
 
-    if hunt.is_finished() or elapsed >= time_limit or signals.next(wait: 0s) is not none {
+    if is_over {
       report_progress(elapsed, "stopped after {hunt.playout_count().with_commas()} playouts")
       break
     }

@@ -23,28 +23,26 @@ const work_per_level = 200
 type Level { policy: Snapshot, best: Playout, runs: Int }
 
 pub type Search {
-  puzzle: Puzzle,
   iterations: Iterations,
   player: Player,
   policy: Policy,       // The lowest level's, which has no use for its snapshot.
   lesson: Lesson,       // The game that was last learned from.
   levels: List<Level>,  // The lowest comes first.
   latest: Playout,      // The game that's being passed up to a level.
-  best_moves: List<LineId>,
+  pub readonly best_moves: List<LineId>,
   pub readonly playout_count: Int,
 }
 
 pub fn Search.new(
-  puzzle: Puzzle,
+  opening: Board,
   levels: LevelCount,
   iterations: Iterations,
   rng: Rng,
   width: VectorWidth,
 ) -> Search {
   Search {
-    puzzle,
     iterations,
-    player: Player(Board(puzzle), rng, width),
+    player: Player(opening, rng, width),
     policy: Policy.uniform(),
     lesson: Lesson(),
     levels: List.filled_by(levels, _ => Level {
@@ -58,12 +56,10 @@ pub fn Search.new(
   }
 }
 
-pub fn Search.best_length(self) -> Size { @best_moves.size }
-
-// Returns the longest game so far, after checking each of its moves against the plain rules.
-pub fn Search.best_game(self) -> Game {
-  var board = copy @player.opening, played = Game(@puzzle)
-  for id in @best_moves {
+// Returns the game that a search's moves make, after checking each against the plain rules.
+pub fn checked_game(puzzle: Puzzle, moves: [LineId]) -> Game {
+  var board = Board(puzzle), played = Game(puzzle)
+  for id in moves {
     played.play(board.describe(id)) catch _ { panic("the search made an illegal move") }
     _ = board.play(id)
   }

@@ -40,10 +40,11 @@ test "it plays the same games as the recursive algorithm, and then starts again"
     _ = plain_search(edit player, levels, iterations, Policy.uniform(), edit lengths)
   }
 
-  var search = Search(puzzle, LevelCount(levels), Iterations(iterations), random.new(7), :bytes64)
+  var search =
+    Search(Board(puzzle), LevelCount(levels), Iterations(iterations), random.new(7), :bytes64)
   for count in 1..=lengths.size {
     _ = search.step()
-    expect search.best_length() == lengths[..count].max()
+    expect search.best_moves.size == lengths[..count].max()
   }
 
   // The players draw one random number for each move, so any difference would show here.
@@ -52,19 +53,19 @@ test "it plays the same games as the recursive algorithm, and then starts again"
 
 // With one iteration a level never adapts, so every playout is uniformly random.
 test "learning beats as many unbiased playouts" {
-  var learning = Search(cross(5), 2, 25, random.new(1), :bytes64)
-  var blind = Search(cross(5), 1, 1, random.new(1), :bytes64)
+  var learning = Search(Board(cross(5)), 2, 25, random.new(1), :bytes64)
+  var blind = Search(Board(cross(5)), 1, 1, random.new(1), :bytes64)
   for _ in 0..625 {
     _ = learning.step()
     _ = blind.step()
   }
 
-  best = learning.best_game()
-  expect best.length() > blind.best_length() and best.legal_moves().is_empty()
+  best = checked_game(cross(5), learning.best_moves)
+  expect best.length() > blind.best_moves.size and best.legal_moves().is_empty()
 }
 
 test "a puzzle with no moves has an empty game" {
-  var search = Search(drawn("o.o", 5), 2, 2, random.new(1), :bytes64)
+  var search = Search(Board(drawn("o.o", 5)), 2, 2, random.new(1), :bytes64)
   for _ in 0..5 { _ = search.step() }
-  expect search.best_game().length() == 0
+  expect checked_game(drawn("o.o", 5), search.best_moves).length() == 0
 }

@@ -18,6 +18,9 @@ pub type Place = u32
 
 const first_place = 8
 
+// This is room for most games.
+const entries_to_add = 640
+
 // This is added to the id of a move that was played.
 pub const played_flag: u16 = 0x8000
 
@@ -194,7 +197,7 @@ inline fn Lesson.end_block(edit self, end: Size) -> Size {
 }
 
 inline fn Lesson.make_room(edit self, entry_count: Size) {
-  if @lines.size < entry_count { @grow(entry_count.round_up(64)) }
+  if @lines.size < entry_count { @grow(entry_count.round_up(entries_to_add)) }
 }
 
 fn Lesson.grow(edit self, size: Size) {

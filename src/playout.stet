@@ -4,6 +4,10 @@ import ./board { LineId }
 // Vector code may read or write this many options from the start of any turn's.
 pub const spare_options = 96
 
+// One step is room for most games, so the lists leave no smaller blocks behind them in the heap.
+const turns_to_add = 192
+const options_to_add = 2000
+
 pub data Turn {
   end: u32 = 0,     // Where the turn's options end.
   chosen: u16 = 0,  // Which of them was played.
@@ -44,6 +48,6 @@ pub inline fn Playout.end_turn(edit self, option_count: Size, chosen: Size, kept
 
 // Makes room for one more turn, and for options up to `end`.
 pub inline fn Playout.make_room(edit self, end: Size) {
-  if @turns.size == @length { @turns.grow_by(32, Turn {}) }
-  if @options.size < end + spare_options { @options.grow_to(end + 4 * spare_options, 0) }
+  if @turns.size == @length { @turns.grow_by(turns_to_add, Turn {}) }
+  if @options.size < end + spare_options { @options.grow_to(end + options_to_add, 0) }
 }

@@ -14,7 +14,7 @@ pub type Crossing { fields: u64 }
 // a diagonal that wraps.
 pub inline fn Crossing.at(track: Int, bit: Int) -> Crossing? {
   fields = u64(bit) *% tracks.steps[track] +% tracks.origins[track]
-  if (tracks.covered[track] >> (bit & 63)) & 1 == 0 { return none }
+  if (tracks.covered[track] >> bit) & 1 == 0 { return none }
   Crossing { fields }
 }
 

@@ -140,10 +140,10 @@ inline fn Lesson.add_small_block(edit self, game: Playout, first: Size, carried:
     legal |= ((u64(1) << count) - 1) ^ listed
     listed |= legal
     for k in 0..64 {
-      spans[k] = if has_lane(legal, k) { spans[k] +% turn_bit[k] } else { spans[k] }
+      spans[k] = if has_lane(legal, k) { spans[k] | turn_bit[k] } else { spans[k] }
     }
 
-    for k in 0..64 { turn_bit[k] = turn_bit[k] +% turn_bit[k] }
+    for k in 0..64 { turn_bit[k] = turn_bit[k] <<% 1 }
     played |= simd.deposit_bits(u64(1) << turn.chosen, legal)
     legal = simd.deposit_bits(turn.kept, legal)
   }
@@ -162,7 +162,7 @@ inline fn Lesson.list_retired(edit self, start: Size, retired: u64, played: u64)
     var moves = [u16(0); 32]
     lines = @lines[start + from..start + from + 32]
     for k in 0..32 {
-      moves[k] = if has_lane(played >> from, k) { lines[k] +% played_flag } else { lines[k] }
+      moves[k] = if has_lane(played >> from, k) { lines[k] + played_flag } else { lines[k] }
     }
 
     end = filters.append_selected_u16(moves, (retired >> from) & 0xffff_ffff, edit @moves, end)
@@ -173,11 +173,12 @@ inline fn Lesson.list_retired(edit self, start: Size, retired: u64, played: u64)
 
 // Writes the places of the selected entries after `end`, and returns the new end.
 inline fn append_places(start: Size, selected: u64, edit places: [Place], end: Size) -> Size {
+  first = Place(i32(start))
   edit room = places[end..end + 64]
   var count = 0
   for quarter in 0..4 {
-    var row = [Place(start); 16]
-    for k in 0..16 { row[k] = row[k] +% Place(16 * quarter + k) }
+    var row = [Place(0); 16]
+    for k in 0..16 { row[k] = first + Place(16 * quarter + k) }
     mask = (selected >> (16 * quarter)) & 0xffff
     room[count..count + 16].copy_from(filters.compress_u32(row, mask))
     count += mask.count_ones()

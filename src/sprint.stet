@@ -104,7 +104,7 @@ pub simd fn Sprinter.run(
 
     turn.chosen = u16(passed.count_ones())
     var id = keys.id_of(guess)
-    if passed +% 1 != guessed {
+    if Int(passed) + 1 != guessed {
       hint.cold_path()  // This has to stay a branch, or every turn would wait for its choice.
       id = listed[Int(turn.chosen)]
     }

@@ -1,6 +1,5 @@
 // The numbers that `Rng.float` would give, made in batches so that a playout only has to read one.
 import random { Rng }
-import cpu/simd512
 import ./keys { Bounds }
 
 const batch_size = 256
@@ -39,7 +38,6 @@ pub inline fn Draws.skip(edit self, count: Size) { @used += count }
 inline fn to_float(bits: u64) -> F64 { F64(bits >> 11) / F64(1 << 53) }
 
 simd fn Draws.refill(edit self) {
-  simd512.enable()
   var rng = copy @rng
   for edit bits in @bits { bits = rng.next() }
   (@rng, @used) = (rng, 0)

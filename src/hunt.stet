@@ -3,7 +3,6 @@
 // No search waits for another, so which of them gets further is down to chance. But each one's work
 // is counted in rounds, and of two equally long games, the one from the earlier round wins, and
 // then the one from the earlier search. That's how a seed always gives the same game.
-import chip { VectorWidth }
 import parallel
 import random
 import ./board { Board, LineId }
@@ -27,7 +26,6 @@ pub data Plan {
   searches: SearchCount,
   seed: Int,
   max_playouts: PlayoutLimit?,  // For each search.
-  width: VectorWidth,
 }
 
 // A game that was the longest of its search at the time.
@@ -79,7 +77,7 @@ pub fn Hunt.new(puzzle: Puzzle, plan: Plan, round_work: Int = work_per_round) ->
   runners = List.filled_by(plan.searches, index => {
     rng = random.stream(plan.seed, index)
     Box.of(Runner {
-      search: Search(opening, plan.levels, plan.iterations, rng, plan.width),
+      search: Search(opening, plan.levels, plan.iterations, rng),
       index,
       max_playouts: plan.max_playouts,
       round_size: round_work / plan.searches,

@@ -1,20 +1,13 @@
 import ./helpers { cross, drawn }
 
-const plan = Plan {
-  levels: 2,
-  iterations: 5,
-  searches: 3,
-  seed: 9,
-  max_playouts: 12,
-  width: :bytes64,
-}
+const plan = Plan { levels: 2, iterations: 5, searches: 3, seed: 9, max_playouts: 12 }
 
 test "a hunt reports the best of its searches, each of which has its own random numbers" {
   var hunt = Hunt(cross(5), plan)
   while not hunt.is_finished() { hunt.run_awhile(2) }
 
   lengths = List.filled_by(3, index => {
-    var alone = Search(Board(cross(5)), 2, 5, random.stream(9, index), :bytes32)
+    var alone = Search(Board(cross(5)), 2, 5, random.stream(9, index))
     for _ in 0..12 { _ = alone.step() }
     alone.best_moves.size
   })
@@ -31,14 +24,7 @@ test "a run ends even if there are no moves and no limit" {
 }
 
 // Many searches of the small cross reach the same length, by different games.
-const tying = Plan {
-  levels: 1,
-  iterations: 30,
-  searches: 4,
-  seed: 0,
-  max_playouts: 30,
-  width: :bytes64,
-}
+const tying = Plan { levels: 1, iterations: 30, searches: 4, seed: 0, max_playouts: 30 }
 
 const small_round = 4000
 
@@ -46,7 +32,7 @@ const small_round = 4000
 // every round.
 fn games_in_step(puzzle: Puzzle, seed: Int) -> List<List<LineId>> {
   var searches =
-    List.filled_by(4, index => Search(Board(puzzle), 1, 30, random.stream(seed, index), :bytes64))
+    List.filled_by(4, index => Search(Board(puzzle), 1, 30, random.stream(seed, index)))
   var games: List<List<LineId>> = [[]]
   while searches.any(search => search.playout_count < 30) {
     for edit search in searches {

@@ -7,10 +7,9 @@
 // The turns are cut into blocks of eight. A block has an entry for each move that's legal in any of
 // its turns, in the order of the move list, and eight entries make a tile. A move that outlives its
 // block gets another entry in the next, which carries on its sum.
-import cpu/filters
-import cpu/simd
-import cpu/simd512
+import masks
 import ./board { LineId, line_count }
+import ./packing
 import ./playout { Playout }
 
 // Where an entry is. The first tile is left empty, so the sum at place 0 is always 0.
@@ -22,7 +21,7 @@ const first_place = 8
 const entries_to_add = 640
 
 // This is added to the id of a move that was played.
-pub const played_flag: u16 = 0x8000
+pub const played_flag: u32 = 0x8000
 
 // The moves are padded with this. It starts at the end of its track, so it's never legal.
 const no_line: LineId = 63
@@ -38,7 +37,7 @@ pub type Lesson {
   block_ends: List<Size>,  // Each block is padded to whole tiles.
 
   // Each move that was ever legal, and the entry that ends up with its whole sum.
-  pub readonly moves: List<u16>,
+  pub readonly moves: List<u32>,
   pub readonly last_places: List<Place>,
   pub readonly move_count: Size,
 
@@ -61,7 +60,6 @@ pub fn Lesson.new() -> Lesson {
 
 // Replaces the lesson with this game.
 pub simd fn Lesson.study(edit self, game: Playout) {
-  simd512.enable()
   @block_ends.clear()
   @move_count = 0
   @make_room(move_padding)
@@ -119,72 +117,135 @@ inline fn Lesson.retire_moves(edit self, game: Playout, turn: Size) {
   @legal_places.truncate(kept)
 }
 
-// Like `add_block`, but it keeps the block's entries in the bits of a word, so it returns none if
-// there are more than 63.
+// In `add_small_block`, this is the position of a move that's no longer legal.
+const retired = 63
+
+type Bytes = [u8; 64]
+
+// Like `add_block`, but it gives each entry a lane, so it returns none if there are more than 63.
 inline fn Lesson.add_small_block(edit self, game: Playout, first: Size, carried: Size) -> Size? {
   start = @entry_count()
   @make_room(start + 192)
   edit lines = @lines[start..start + 96]
-  var spans = [u8(0); 64], turn_bit = [u8(1); 64], count = 0, at = game.start(first)
-  var listed: u64 = 0, legal: u64 = 0, played: u64 = 0
+  var count = 0, kept_count = 0, at = game.start(first), turn_bit = [u8(1); 64]
+
+  // Each entry's position in the move list. Those that aren't legal yet wait after its end.
+  var positions = lane_order(), spans = [u8(0); 64], played: u64 = 0
 
   // A move opens at most 20 others, so only the first turn can have over 32 to list.
   lines[32..64].copy_from(game.options[at + 32..at + 64])
   for turn in game.turns[first..min(first + 8, game.length)] {
-    new_from = at + legal.count_ones()
-    lines[count..count + 32].copy_from(game.options[new_from..new_from + 32])
-    at = turn.end
-    count += at - new_from
+    lines[count..count + 32].copy_from(game.options[at + kept_count..at + kept_count + 32])
+    option_count = turn.end - at
+    count += option_count - kept_count
     if not 0 <= count < 64 { return none }
 
-    legal |= ((u64(1) << count) - 1) ^ listed
-    listed |= legal
+    (size, chosen) = (u8(option_count), u8(turn.chosen))
     for k in 0..64 {
-      spans[k] = if has_lane(legal, k) { spans[k] | turn_bit[k] } else { spans[k] }
+      spans[k] = if positions[k] < size { spans[k] | turn_bit[k] } else { spans[k] }
     }
 
     for k in 0..64 { turn_bit[k] = turn_bit[k] <<% 1 }
-    played |= simd.deposit_bits(u64(1) << turn.chosen, legal)
-    legal = simd.deposit_bits(turn.kept, legal)
+    played |= masks.bitmask_x64(k => positions[k] == chosen)
+    moved = positions_after(turn.kept | (u64.max_value() <<% size))
+    for k in 0..64 { positions[k] = moved[Int(positions[k] & 63)] }
+    (at, kept_count) = (turn.end, turn.kept.count_ones())
   }
 
   @spans[start..start + 64].copy_from(spans)
   @carries[start + carried..start + carried + 64].fill(0)
-  next = @end_block(start + count)
-  @list_retired(start, listed & ~legal, played)
-  _ = append_places(start, legal, edit @carries, next)
-  legal.count_ones()
+  listed = (u64(1) << count) - 1
+  gone = masks.bitmask_x64(k => positions[k] == retired) & listed
+  @sort_entries(start, @end_block(start + count), gone, listed & ~gone, played)
+  kept_count
 }
 
-inline fn Lesson.list_retired(edit self, start: Size, retired: u64, played: u64) {
-  var end = @move_count
-  for from in [0, 32] {
-    var moves = [u16(0); 32]
-    lines = @lines[start + from..start + from + 32]
-    for k in 0..32 {
-      moves[k] = if has_lane(played >> from, k) { lines[k] + played_flag } else { lines[k] }
+inline fn lane_order() -> Bytes {
+  var lanes = [u8(0); 64]
+  for k in 0..64 { lanes[k] = u8(k) }
+  lanes
+}
+
+// Returns where each position of a move list goes when only those in `kept` stay. No count passes
+// 64, but checking for overflow makes studying a third slower.
+inline fn positions_after(kept: u64) -> Bytes {
+  var a = [u8(0); 64], b = [u8(0); 64]
+  for k in 0..64 {
+    a[k] = if has_lane(kept, k) { 1 } else { 0 }
+  }
+
+  for k in 0..64 {
+    b[k] = a[k] +% if k & 7 >= 1 { a[k - 1] } else { 0 }
+  }
+
+  for k in 0..64 {
+    a[k] = b[k] +% if k & 7 >= 2 { b[k - 2] } else { 0 }
+  }
+
+  for k in 0..64 {
+    b[k] = a[k] +% if k & 7 >= 4 { a[k - 4] } else { 0 }
+  }
+
+  for k in 0..64 {
+    a[k] = b[k] +% if k & 8 != 0 { b[(k & 48) + 7] } else { 0 }
+  }
+
+  for k in 0..64 {
+    b[k] = a[k] +% if k & 16 != 0 { a[(k & 32) + 15] } else { 0 }
+  }
+
+  for k in 0..64 {
+    a[k] = b[k] +% if k & 32 != 0 { b[31] } else { 0 }
+  }
+
+  for k in 0..64 {
+    b[k] = if has_lane(kept, k) { a[k] -% 1 } else { retired }
+  }
+
+  for k in 0..64 {
+    a[k] = b[k] | if k == retired { retired } else { 0 }
+  }
+
+  a
+}
+
+// Lists each of a small block's entries either among the moves, or as a carry of the next block.
+inline fn Lesson.sort_entries(
+  edit self,
+  start: Size,
+  end: Size,
+  gone: u64,
+  legal: u64,
+  played: u64,
+) {
+  lines = @lines[start..start + 64]
+  edit moves = @moves[@move_count..@move_count + 72]
+  edit last_places = @last_places[@move_count..@move_count + 72]
+  edit carries = @carries[end..end + 72]
+  var gone_count = 0, legal_count = 0
+  for at in 0..end - start by 8 {
+    var row = [u32(0); 8]
+    (tile_gone, tile_played) = (u8.wrap(gone >> at), u8.wrap(played >> at))
+    for k in 0..8 { row[k] = lines[at + k] }
+    for k in 0..8 {
+      row[k] = if (tile_played >> k) & 1 != 0 { row[k] | played_flag } else { row[k] }
     }
 
-    end = filters.append_selected_u16(moves, (retired >> from) & 0xffff_ffff, edit @moves, end)
+    moves[gone_count..gone_count + 8].copy_from(packing.pack(row, tile_gone))
+    gone_count = append_places(start + at, tile_gone, edit last_places, gone_count)
+    legal_count = append_places(start + at, u8.wrap(legal >> at), edit carries, legal_count)
   }
 
-  @move_count = append_places(start, retired, edit @last_places, @move_count)
+  @move_count += gone_count
 }
 
-// Writes the places of the selected entries after `end`, and returns the new end.
-inline fn append_places(start: Size, selected: u64, edit places: [Place], end: Size) -> Size {
-  first = Place(i32(start))
-  edit room = places[end..end + 64]
-  var count = 0
-  for quarter in 0..4 {
-    var row = [Place(0); 16]
-    for k in 0..16 { row[k] = first + Place(16 * quarter + k) }
-    mask = (selected >> (16 * quarter)) & 0xffff
-    room[count..count + 16].copy_from(filters.compress_u32(row, mask))
-    count += mask.count_ones()
-  }
-
-  end + count
+// Writes the places of a tile's selected entries after `end`, and returns the new end.
+inline fn append_places(tile_start: Size, selected: u8, edit places: [Place], end: Size) -> Size {
+  first = Place(tile_start)
+  var row = packing.lane_numbers(selected)
+  for k in 0..8 { row[k] = row[k] | first }
+  places[end..end + 8].copy_from(row)
+  end + selected.count_ones()
 }
 
 inline fn has_lane(mask: u64, lane: Int) -> Bool { (mask >> lane) & 1 != 0 }
@@ -212,8 +273,6 @@ fn Lesson.grow(edit self, size: Size) {
 
 // Works out `sums` for these weights.
 pub simd fn Lesson.add_up(edit self, weights: [F64; line_count]) {
-  simd512.enable()
-  simd.enable_gathers()
   size = @entry_count()
   (lines, spans, carries) = (@lines[..size], @spans[..size], @carries[..size])
   edit sums = @sums[..size]
@@ -273,10 +332,8 @@ inline fn add_scales(carried: [F64; 8], scales: [F64; 8], spans: u64) -> [F64; 8
 pub inline fn Lesson.sums_at<n>(self, places: [Place]) -> [F64; n] { gather<n>(@sums, places) }
 
 inline fn gather<n>(sums: [F64], places: [Place]) -> [F64; n] {
-  // It only becomes one instruction if the places are in a row of their own.
-  var row = [Place(0); n], found = [0.0; n]
-  for k in 0..n { row[k] = places[k] }
-  for k in 0..n { found[k] = sums[Int(row[k])] }
+  var found = [0.0; n]
+  for k in 0..n { found[k] = sums[Int(places[k])] }
   found
 }
 

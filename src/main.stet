@@ -1,6 +1,5 @@
 // morpion hunt [OPTIONS]
 // morpion show RECORD
-import chip
 import cli
 import cores
 import io
@@ -66,7 +65,6 @@ fn plan_hunt(options: HuntOptions) -> Plan {
     searches: options.searches else cores.count(),
     seed: options.seed else Random.below(1_000_000_000),
     max_playouts: options.playouts,
-    width: Chip.vector_width(),
   }
 }
 

@@ -1,5 +1,4 @@
 // Random games that are biased by a policy.
-import chip { VectorWidth }
 import random { Rng }
 import ./board { Board }
 import ./draws { Draws }
@@ -19,14 +18,13 @@ pub type Player {
   running_totals: List<F64>,
 }
 
-// The width only changes how fast it plays.
-pub fn Player.new(take opening: Board, rng: Rng, width: VectorWidth) -> Player {
-  sprinter = if width is :bytes64 { Sprinter(opening) } else { none }
+pub fn Player.new(take opening: Board, rng: Rng) -> Player {
+  sprinter = Sprinter(opening)
   Player { board: opening, opening, sprinter, draws: Draws(rng), running_totals: [] }
 }
 
 // Plays until no move remains, and overwrites `playout` with that game.
-pub simd fn Player.play(edit self, policy: Policy, edit playout: Playout) {
+pub fn Player.play(edit self, policy: Policy, edit playout: Playout) {
   playout.length = 0
   var is_at_opening = true, pause = 1
   loop {
@@ -81,7 +79,8 @@ inline fn Player.sprint(
   count
 }
 
-inline fn Player.play_turn(edit self, policy: Policy, edit playout: Playout) {
+// The plain loop's turn, which works in any position.
+simd fn Player.play_turn(edit self, policy: Policy, edit playout: Playout) {
   option_count = @board.moves.size
   @running_totals.grow_to(option_count, 0.0)
   chosen = policy.choose(@board.moves, @draws.next(), edit @running_totals)

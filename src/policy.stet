@@ -1,7 +1,5 @@
 // The weights that bias a random game, and how they learn from a good one.
 import masks
-import cpu/simd
-import cpu/simd512
 import ./board { LineId, line_count }
 import ./keys { Key, key_of }
 import ./lesson { Lesson, move_padding, played_flag }
@@ -96,8 +94,6 @@ type Updates { scaled: [F64; lanes] = [0.0; lanes], exponents: [F64; lanes] = [0
 // Moves the policy toward a game. At each turn, the logarithm of the played move's weight goes up
 // by 1, and that of each legal move goes down by its chance under the policy as it was.
 pub simd fn Policy.adapt(edit self, edit toward: Lesson) {
-  simd512.enable()
-  simd.enable_gathers()
   toward.add_up(@weights)
 
   // Reading, exp and writing are each slow to finish, so a pass does them for different moves.
@@ -140,11 +136,11 @@ inline fn Policy.read_updates(self, lesson: Lesson, at: Size, edit updates: Upda
   masks.bitmask_x16(k => weights[k] == 1.0 and places[k] != 0) != 0
 }
 
-inline fn Policy.set_weights(edit self, moves: [u16], weights: [F64; lanes]) {
+inline fn Policy.set_weights(edit self, moves: [u32], weights: [F64; lanes]) {
   var row = [Key(0); lanes]
   for k in 0..lanes { row[k] = key_of(line_of(moves[k]), weights[k]) }
   for k in 0..lanes { @weights[Int(keys.id_of(row[k]))] = weights[k] }
   for k in 0..lanes { @keys[Int(keys.id_of(row[k]))] = row[k] }
 }
 
-inline fn line_of(move: u16) -> LineId { move & (line_count - 1) }
+inline fn line_of(move: u32) -> LineId { LineId(move & (line_count - 1)) }

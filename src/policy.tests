@@ -1,4 +1,3 @@
-import chip { VectorWidth }
 import random
 import ./board { Board }
 import ./helpers { cross, drawn }
@@ -7,9 +6,7 @@ import ./player { Player }
 import ./playout { Playout }
 import ./puzzle { Point, Puzzle }
 
-fn new_player(puzzle: Puzzle, seed: Int, width: VectorWidth = :bytes64) -> Player {
-  Player(Board(puzzle), random.new(seed), width)
-}
+fn new_player(puzzle: Puzzle, seed: Int) -> Player { Player(Board(puzzle), random.new(seed)) }
 
 fn Player.next_playout(edit self, policy: Policy) -> Playout {
   var playout = Playout {}
@@ -117,7 +114,7 @@ test "a snapshot brings back its weights, even for lines that were met later" {
 
 // Plays and learns as a search's lowest level does, beside the plain version.
 fn check_against_plain(puzzle: Puzzle, seed: Int, playout_count: Int) {
-  var player = new_player(puzzle, seed, each(:bytes32, :bytes64)), policy = Policy.uniform()
+  var player = new_player(puzzle, seed), policy = Policy.uniform()
   var lesson = Lesson()
   var plain = PlainPlayer(puzzle, seed), plain_policy = PlainPolicy {}, plain_best = PlainPlayout {}
   for _ in 0..playout_count {

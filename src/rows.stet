@@ -1,11 +1,10 @@
-// A short move list in vector registers, for AVX-512. Its keys come first, and then zeros.
+// A short move list in vector registers. Its keys come first, and then zeros.
 import masks
-import cpu/simd512
 import ./board { LineId }
 import ./keys { Bounds, Key, absolute_margin }
+import ./packing
 
 pub type Row = [Key; 16]
-pub type LaneCount = Int where 0 <= it <= 16
 
 type Totals = [F32; 16]
 
@@ -52,7 +51,7 @@ inline fn running_totals(row: Row) -> Totals {
   a
 }
 
-inline fn last_lane(totals: Totals) -> Totals { simd512.permute2_f32x16(totals, totals, [15; 16]) }
+inline fn last_lane(totals: Totals) -> Totals { [totals[15]; 16] }
 
 // Returns the lanes that are surely below the draw, and those that are surely above it. If the
 // total isn't finite, the last lane is neither.
@@ -81,28 +80,61 @@ pub inline fn largest(row: Row) -> Key {
   found
 }
 
-// Returns `count` keys of the first row, and then as many of the second as fit.
-pub inline fn join(first: Row, count: LaneCount, second: Row) -> Row {
-  simd512.permute2_u32x16(first, second, joins[count])
+// Some of a row's keys.
+pub data Selection { row: Row, lanes: u16 }
+
+pub inline fn Selection.count(self) -> Int { @lanes.count_ones() }
+
+// Returns the selected keys in order. There must be at most 16, so a part that starts at lane 16 is
+// empty, and it doesn't matter how far that's shifted.
+pub inline fn merge(first: Selection, second: Selection, third: Selection) -> Row {
+  second_at = first.count()
+  third_at = second_at + second.count()
+  sources = unpack(
+    packing.nibbles(first.lanes)
+      | (packing.nibbles(second.lanes) <<% ((4 * second_at) & 63))
+      | (packing.nibbles(third.lanes) <<% ((4 * third_at) & 63))
+  )
+
+  from_third = select(third_at + third.count(), permute(third.row, sources), [0; 16])
+  from_second = select(third_at, permute(second.row, sources), from_third)
+  select(second_at, permute(first.row, sources), from_second)
 }
 
-// Returns what a `join` left out of its second row, and then keys from the third.
-pub inline fn overflow(count: LaneCount, second: Row, third: Row) -> Row {
-  simd512.permute2_u32x16(second, third, overflows[count])
+// Returns the selected keys and then all of `rest`, as two rows.
+pub inline fn prepend(first: Selection, rest: Row) -> (Row, Row) {
+  count = first.count()
+  var sources = [u32(0); 16]
+  for k in 0..16 { sources[k] = u32(k) -% u32(count) }
+  rotated = permute(rest, sources)
+  packed = permute(first.row, unpack(packing.nibbles(first.lanes)))
+  (select(count, packed, rotated), select(count, rotated, [0; 16]))
 }
 
-const joins = list_lanes(is_join: true)
-const overflows = list_lanes(is_join: false)
+// Each lane's low four bits get one nibble.
+inline fn unpack(nibbles: u64) -> Row {
+  var lanes = [u32(0); 16]
+  for k in 0..16 { lanes[k] = u32.wrap(nibbles >> (32 * (k >> 3))) }
+  for k in 0..16 { lanes[k] = lanes[k] >> (4 * (k & 7)) }
+  lanes
+}
 
-fn list_lanes(is_join: Bool) -> [Row; 17] {
-  var rows = [[u32(0); 16]; 17]
-  for count in 0..=16 {
-    for k in 0..16 {
-      rows[count][k] = u32(if is_join and k < count { k } else { 16 + k - count })
-    }
+// Only the low four bits of a source count.
+inline fn permute(row: Row, sources: Row) -> Row {
+  var keys = [Key(0); 16]
+  for k in 0..16 { keys[k] = row[Int(sources[k] & 15)] }
+  keys
+}
+
+// Returns `count` lanes of the first row, and the other lanes of the second.
+inline fn select(count: Int, first: Row, second: Row) -> Row {
+  var keys = [Key(0); 16]
+  limit = i32(count)
+  for k in 0..16 {
+    keys[k] = if i32(k) < limit { first[k] } else { second[k] }
   }
 
-  rows
+  keys
 }
 
 pub inline fn store_ids(row: Row, edit ids: [LineId]) {

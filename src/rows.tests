@@ -58,3 +58,44 @@ test "an estimate is never wrong, however near the draw is to a boundary" (
 expect estimate([1.0, 1.0, 2.0], [1, 2, 3], Bounds { low: 0.3, high: 0.4 }) == 0b1
 expect estimate([1.0, 1.0, 2.0], [1, 2, 3], Bounds { low: 0.2, high: 0.3 }) is none
 expect estimate([1.0, 1e39], [0, 0], Bounds { low: 0.3, high: 0.4 }) is none
+
+// Each row has its own keys, and none of them is 0.
+fn selection(number: Int, lanes: u16) -> Selection {
+  var row = [Key(0); 16]
+  for k in 0..16 { row[k] = Key(100 * number + k) }
+  Selection { row, lanes }
+}
+
+fn selected_keys(parts: [Selection], padded_size: Size) -> List<Key> {
+  var listed = List<Key>()
+  for part in parts {
+    for k in 0..16 {
+      if (part.lanes >> k) & 1 != 0 { listed.push(part.row[k]) }
+    }
+  }
+
+  listed.grow_to(padded_size, 0)
+  listed
+}
+
+test "merging lists the selected keys in order, and then zeros" (a: u16, b: u16, c: u16) {
+  // These share out the lanes, so they select 16 at most, and the first two ways select exactly 16.
+  for lanes in [
+    (a, ~a, u16(0)),
+    (a & b, a & ~b, ~a),
+    (a & b, ~a & c, a & ~b & c),
+    (u16(0), u16(0), c),
+  ] {
+    parts = [selection(1, lanes.0), selection(2, lanes.1), selection(3, lanes.2)]
+    expect merge(parts[0], parts[1], parts[2])[..] == selected_keys(parts, 16)[..]
+  }
+}
+
+test "prepending puts the selected keys before a whole row" (some_lanes: u16) {
+  for lanes in [some_lanes, 0, 0xffff] {
+    parts = [selection(1, lanes), selection(2, 0xffff)]
+    (front, back) = prepend(parts[0], parts[1].row)
+    listed = selected_keys(parts, 32)
+    expect front[..] == listed[..16] and back[..] == listed[16..]
+  }
+}

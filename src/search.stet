@@ -3,7 +3,6 @@
 // A level runs the level below it many times, each with a copy of its policy, and after each run
 // adapts that policy toward the best game that it has seen. The lowest level runs playouts. The
 // recursion is kept in a list here, so that a search can pause after any playout.
-import chip { VectorWidth }
 import random { Rng }
 import ./board { Board, LineId }
 import ./game { Game }
@@ -33,16 +32,10 @@ pub type Search {
   pub readonly playout_count: Int,
 }
 
-pub fn Search.new(
-  opening: Board,
-  levels: LevelCount,
-  iterations: Iterations,
-  rng: Rng,
-  width: VectorWidth,
-) -> Search {
+pub fn Search.new(opening: Board, levels: LevelCount, iterations: Iterations, rng: Rng) -> Search {
   Search {
     iterations,
-    player: Player(opening, rng, width),
+    player: Player(opening, rng),
     policy: Policy.uniform(),
     lesson: Lesson(),
     levels: List.filled_by(levels, _ => Level {

@@ -35,13 +35,12 @@ fn next_game(take player: Player) -> List<LineId> {
 test "it plays the same games as the recursive algorithm, and then starts again" {
   (levels, iterations) = each((1, 20), (2, 5), (3, 3), (3, 1))
   puzzle = cross(4)
-  var player = Player(Board(puzzle), random.new(7), :bytes64), lengths = List<Int>()
+  var player = Player(Board(puzzle), random.new(7)), lengths = List<Int>()
   for _ in 0..2 {
     _ = plain_search(edit player, levels, iterations, Policy.uniform(), edit lengths)
   }
 
-  var search =
-    Search(Board(puzzle), LevelCount(levels), Iterations(iterations), random.new(7), :bytes64)
+  var search = Search(Board(puzzle), LevelCount(levels), Iterations(iterations), random.new(7))
   for count in 1..=lengths.size {
     _ = search.step()
     expect search.best_moves.size == lengths[..count].max()
@@ -53,8 +52,8 @@ test "it plays the same games as the recursive algorithm, and then starts again"
 
 // With one iteration a level never adapts, so every playout is uniformly random.
 test "learning beats as many unbiased playouts" {
-  var learning = Search(Board(cross(5)), 2, 25, random.new(1), :bytes64)
-  var blind = Search(Board(cross(5)), 1, 1, random.new(1), :bytes64)
+  var learning = Search(Board(cross(5)), 2, 25, random.new(1))
+  var blind = Search(Board(cross(5)), 1, 1, random.new(1))
   for _ in 0..625 {
     _ = learning.step()
     _ = blind.step()
@@ -65,7 +64,7 @@ test "learning beats as many unbiased playouts" {
 }
 
 test "a puzzle with no moves has an empty game" {
-  var search = Search(Board(drawn("o.o", 5)), 2, 2, random.new(1), :bytes64)
+  var search = Search(Board(drawn("o.o", 5)), 2, 2, random.new(1))
   for _ in 0..5 { _ = search.step() }
   expect checked_game(drawn("o.o", 5), search.best_moves).length() == 0
 }

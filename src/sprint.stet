@@ -1,22 +1,18 @@
-// Plays a run of turns with the move list in AVX-512 registers, exactly as the plain loop would.
+// Plays a run of turns with the move list in vectors, exactly as the plain loop would.
 //
-// It's for lines of up to 5 dots and lists of up to 32 moves. It stops before any other turn, or a
-// dot that has no Crossing, and leaves that to the plain loop.
+// It's for lines of up to 5 dots and lists that fit in two rows of 16 moves. It stops before any
+// other turn, or a dot that has no Crossing, and leaves that to the plain loop.
 //
 // Choosing a move takes as long as playing it, so the two overlap: the processor goes ahead with
 // the heaviest move, which is the choice 7 times in 8, and turns back if it wasn't.
-import hint
 import masks
-import cpu/filters
-import cpu/simd
-import cpu/simd512
 import ./board { Board, LineId, track_count }
 import ./crossing { Crossing, reach }
 import ./draws { Draws }
 import ./keys { Key }
 import ./playout { Turn, spare_options }
 import ./policy { KeyTable, Policy }
-import ./rows { Row }
+import ./rows { Row, Selection }
 
 pub const max_options = 32
 
@@ -57,7 +53,6 @@ pub fn Sprinter.new(board: Board) -> Sprinter? {
 }
 
 pub simd fn Sprinter.start_from(edit self, board: Board) {
-  simd512.enable_only()
   for track in 0..track_count { @dots[track] = board.masks.dots[track] }
   for track in 0..track_count { @allowed[track] = board.masks.allowed[track] }
 }
@@ -76,8 +71,6 @@ pub simd fn Sprinter.run(
 ) -> (Size, Size) {
   require turns.size <= draws.ready_count(), 0 < first_count <= max_options
 
-  simd512.enable_only()
-  simd.enable_gathers()
   table = policy.keys
   var start: Size = first, count: Int = first_count
   var front = load_keys(table, options[first..first + 16], (u64(1) << count) - 1)
@@ -98,20 +91,19 @@ pub simd fn Sprinter.run(
     }
 
     passed = estimate else {
-      hint.cold_path()
       (u32(1) << policy.choose(listed[..count], draws.peek(index), edit @running_totals)) - 1
     }
 
     turn.chosen = u16(passed.count_ones())
     var id = keys.id_of(guess)
     if Int(passed) + 1 != guessed {
-      hint.cold_path()  // This has to stay a branch, or every turn would wait for its choice.
+      // This has to stay a branch, or every turn would wait for its choice.
       id = listed[Int(turn.chosen)]
     }
 
     dot = @draw_line(id) else return (index, count)
-    (straight, straight_mask) = @add_dot(table, dot, 0)
-    (diagonal, diagonal_mask) = @add_dot(table, dot, 2)
+    straight = @add_dot(table, dot, 0)
+    diagonal = @add_dot(table, dot, 2)
 
     // The next turn waits for its guess, so that comes before the list.
     front_mask = survivors(front, id, dot, limits)
@@ -121,32 +113,24 @@ pub simd fn Sprinter.run(
       heaviest = rows.larger(heaviest, back, back_mask)
     }
 
-    heaviest = rows.larger(heaviest, straight, straight_mask)
-    guess = rows.largest(rows.larger(heaviest, diagonal, diagonal_mask))
+    heaviest = rows.larger(heaviest, straight.row, straight.lanes)
+    guess = rows.largest(rows.larger(heaviest, diagonal.row, diagonal.lanes))
 
-    opened = rows.join(
-      filters.compress_u32(straight, straight_mask),
-      straight_mask.count_ones(),
-      filters.compress_u32(diagonal, diagonal_mask),
-    )
-    opened_count = straight_mask.count_ones() + diagonal_mask.count_ones()
-    (kept, kept_count) = (filters.compress_u32(front, front_mask), front_mask.count_ones())
-    var next_count = kept_count + opened_count
+    kept = Selection { row: front, lanes: front_mask }
+    opened_count = straight.count() + diagonal.count()
+    var next_count = kept.count() + opened_count
     if count <= 16 and next_count <= 16 {
-      front = rows.join(kept, kept_count, opened)
+      front = rows.merge(kept, straight, diagonal)
       turn.kept = front_mask
     } else {
-      back_count = back_mask.count_ones()
-      next_count += back_count
-      if next_count > max_options or opened_count > 16 {
-        hint.cold_path()
+      later = Selection { row: back, lanes: back_mask }
+      if later.count() + opened_count > 16 {
         @remove_dot(dot)
         return (index, count)
       }
 
-      rest = rows.join(filters.compress_u32(back, back_mask), back_count, opened)
-      front = rows.join(kept, kept_count, rest)
-      back = rows.overflow(kept_count, rest, rows.overflow(back_count, opened, [0; 16]))
+      next_count += later.count()
+      (front, back) = rows.prepend(kept, rows.merge(later, straight, diagonal))
       rows.store_ids(back, edit listed[count + 16..count + 32])
       turn.kept = u32(front_mask) | (u32(back_mask) << 16)
     }
@@ -177,19 +161,14 @@ inline fn Sprinter.draw_line(edit self, id: LineId) -> Crossing? {
   dot
 }
 
-// Adds a dot to the tracks of this direction and the next. Returns the keys of eight lines on each,
-// and a bit for those that the dot has opened.
-inline fn Sprinter.add_dot(
-  edit self,
-  table: KeyTable,
-  dot: Crossing,
-  direction: Int,
-) -> (Row, u64) {
+// Adds a dot to the tracks of this direction and the next. Of eight lines on each, it selects those
+// that the dot has opened.
+inline fn Sprinter.add_dot(edit self, table: KeyTable, dot: Crossing, direction: Int) -> Selection {
   opened = @add_to_track(dot, direction) | (@add_to_track(dot, direction + 1) << 8)
   var row = [Key(0); 16]
   for k in 0..8 { row[k] = table[dot.first_line(direction) + k] }
   for k in 0..8 { row[8 + k] = table[dot.first_line(direction + 1) + k] }
-  (row, opened)
+  Selection { row, lanes: u16(opened) }
 }
 
 inline fn Sprinter.add_to_track(edit self, dot: Crossing, direction: Int) -> u64 {
@@ -223,14 +202,13 @@ inline fn Sprinter.limits(self) -> Limits {
 // a range of ids. One that spills onto the track before only meets lines that would leave the
 // paper.
 inline fn survivors(row: Row, played: LineId, dot: Crossing, limits: Limits) -> u16 {
-  var fields = [u32(0); 16], directions = [u32(0); 16], first_clash = [u32(0); 16]
-  for k in 0..16 { fields[k] = dot.field(k & 3) }
-  for k in 0..16 { directions[k] = row[k] >> 12 }
+  var fields = [u32(0); 8], firsts = [u32(0); 16], first_clash = [u32(0); 16]
+  for k in 0..8 { fields[k] = dot.field(k & 3) }
+  for k in 0..16 { firsts[k] = fields[Int((row[k] >> 12) & 7)] }
   for k in 0..16 {
     first_clash[k] = (u32(played) << id_shift) -% limits.clash_distance[k]
   }
 
-  firsts = simd512.permute_u32x16(fields, directions)
   masks.bitmask_x16(k => {
     is_clear = (row[k] <<% id_shift) -% first_clash[k] > limits.clash_range
     misses_dot = (firsts[k] -% (row[k] -% reach)) <<% field_shift > limits.line_range

@@ -32,20 +32,40 @@ pub fn Record.of(played: Game) -> Record {
   Record { length: played.length(), puzzle: played.puzzle, moves: played.moves }
 }
 
-pub fn Record.encode(self) -> List<u8> { concat([json.encode(self), "\n"]) }
+// Whether a file with these contents holds this record.
+spec fn holds(contents: [u8], record: Record) -> Bool {
+  is_utf8(json.unmarked(contents)) and json.means_as_saved(json.unmarked(contents), record)
+}
+
+// Whether the record replays legally to the length that it states.
+spec fn Record.is_true(self) -> Bool { @length == @moves.size and game.is_legal(@puzzle, @moves) }
+
+pub fn Record.encode(self) -> List<u8> {
+  claim holds(result, self)
+
+  concat([json.encode(self), "\n"])
+}
 
 pub fn Record.decode(contents: [u8]) -> Record {
+  claim if succeeds { holds(contents, result) }
+  claim every record: Record {
+    if holds(contents, record) { succeeds and result == record }
+  }
+
   json.decode_saved<Record>(contents) catch cause { fail RecordError.unreadable(cause) }
 }
 
 pub fn Record.replay(self) -> Game {
   claim if succeeds { result.puzzle == @puzzle and result.moves == @moves }
-  claim if succeeds { @moves.size == @length and game.is_legal(@puzzle, @moves) }
+  claim succeeds == @is_true()
 
   if @moves.size != @length { fail RecordError.wrong_length(@length, @moves.size) }
 
   var replayed = Game(@puzzle)
   for index, move in @moves {
+    invariant replayed.puzzle == @puzzle and replayed.moves == @moves[..index]
+
+    proof game.prefix_is_legal(@puzzle, @moves, index + 1)
     replayed.play(move) catch refusal { fail RecordError.illegal_move(index + 1, refusal) }
   }
 
@@ -56,6 +76,15 @@ pub fn Record.replay(self) -> Game {
 // record that can't be replayed or compared is an error, since replacing it might lose a longer
 // game.
 pub fn longer_game(saved: Record?, found: Game) -> Game {
+  claim succeeds == match saved {
+    some(holder) => holder.is_true() and holder.puzzle == found.puzzle
+    none => true
+  }
+
+  claim if succeeds {
+    result.moves == found.moves or (saved is some(holder) and result.moves == holder.moves)
+  }
+
   claim if succeeds {
     result.puzzle == found.puzzle and result.moves.size >= found.moves.size
   }
@@ -75,8 +104,44 @@ pub fn longer_game(saved: Record?, found: Game) -> Game {
 // Saves a game if it beats the record in the file, and returns the game that the file then holds.
 // The file is read again under a lock each time, because another hunt may have improved it.
 pub fn offer(path: Path, found: Game) -> Game {
+  claim never uses files except [io.update]
+  claim io.update.calls.size == 1
+  claim before io.update(updated, _, _, _) { updated == path }
+
   var best = copy found
   io.update(path, contents => {
+    // What's written is a true record of the game that's returned, and no shorter than the new one.
+    claim if succeeds {
+      any written: Record {
+        holds(result, written)
+          and written.is_true()
+          and written.moves == best.moves
+          and written.puzzle == found.puzzle
+          and written.length >= found.moves.size
+      }
+    }
+
+    // It only replaces a true record of the same puzzle, and then with that game or a longer one.
+    claim if succeeds and contents is some(bytes) {
+      any holder: Record {
+        holds(bytes, holder)
+          and holder.is_true()
+          and holder.puzzle == found.puzzle
+          and (best.moves == holder.moves or best.moves.size > holder.length)
+      }
+    }
+
+    // Nothing else stops a game from being saved.
+    claim if contents is none { succeeds }
+    claim every holder: Record {
+      if contents is some(bytes)
+          and holds(bytes, holder)
+          and holder.is_true()
+          and holder.puzzle == found.puzzle {
+        succeeds
+      }
+    }
+
     saved = if contents is some(bytes) { some(Record.decode(bytes)) } else { none }
     best = longer_game(saved, found)
     Record.of(best).encode()

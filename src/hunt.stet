@@ -61,6 +61,8 @@ fn Runner.run(edit self, most: Int) -> Int {
 
 type Agenda { ready: Deque<Box<Runner>>, finished: List<Box<Runner>> = [], work_left: Int = 0 }
 
+fn Agenda.runner_count(self) -> Int { @ready.size + @finished.size }
+
 fn Agenda.take_runner(edit self) -> Box<Runner>? {
   if @work_left > 0 { @ready.pop_front() } else { none }
 }
@@ -71,8 +73,12 @@ fn Agenda.put_back(edit self, take runner: Box<Runner>, work: Int) {
 }
 
 pub type Hunt { puzzle: Puzzle, is_repeatable: Bool, agenda: Agenda, best: Find }
+  // With no search, a hunt would pass for finished, and report an empty game.
+  claim @agenda.runner_count() > 0
 
 pub fn Hunt.new(puzzle: Puzzle, plan: Plan, round_work: Int = work_per_round) -> Hunt {
+  claim result.agenda.runner_count() == plan.searches and not result.is_finished()
+
   opening = Board(puzzle)
   runners = List.filled_by(plan.searches, index => {
     rng = random.stream(plan.seed, index)
@@ -93,6 +99,7 @@ pub fn Hunt.new(puzzle: Puzzle, plan: Plan, round_work: Int = work_per_round) ->
 }
 
 pub fn Hunt.run_awhile(edit self, core_count: Int) {
+  runner_count = @agenda.runner_count()
   @agenda.work_left = work_per_run * min(core_count, @agenda.ready.size)
   @agenda = parallel.work_through(
     replace(edit @agenda, Agenda { ready: Deque() }),
@@ -109,6 +116,8 @@ pub fn Hunt.run_awhile(edit self, core_count: Int) {
     },
   )
 
+  // A proof can't follow the runners through the cores and back.
+  if @agenda.runner_count() != runner_count { panic("a search was lost") }
   @weigh_finds(@open_round())
 }
 

@@ -29,7 +29,7 @@ pub type Board {
 
   // Lines on a track clash if their starts are no further apart than this.
   pub readonly clash_distance: Bit,
-  margin: Point,  // Where the puzzle's origin is on the paper.
+  pub readonly margin: Point,  // Where the puzzle's origin is on the paper.
   pub readonly masks: Masks,
   pub readonly moves: List<LineId>,
 }
@@ -99,11 +99,12 @@ pub inline fn Board.clashing_starts(self, start: Bit) -> u64 {
 // Returns a legal move in the puzzle's own coordinates.
 pub fn Board.describe(self, id: LineId) -> Move {
   (x, y) = locate(Int(id) >> 6, @empty_bit(id))
+  Move { dot: Point { x: x - @margin.x, y: y - @margin.y }, line: @line(id) }
+}
+
+pub fn Board.line(self, id: LineId) -> Line {
   line = line_on_paper(id)
-  Move {
-    dot: Point { x: x - @margin.x, y: y - @margin.y },
-    line: Line { ..line, x: i32(line.x - @margin.x), y: i32(line.y - @margin.y) },
-  }
+  Line { ..line, x: i32(line.x - @margin.x), y: i32(line.y - @margin.y) }
 }
 
 inline fn Board.empty_bit(self, id: LineId) -> Bit {

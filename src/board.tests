@@ -6,7 +6,7 @@ import ./helpers { cross, drawn }
 fn check_against_scratch(puzzle: Puzzle, seed: Int, max_length: Size) {
   var board = Board(puzzle), plain = Game(puzzle), rng = random.new(seed)
   for _ in 0..=max_length {
-    expected = plain.legal_moves().filter(move => board.has_room(move.line))
+    expected = Set.of(helpers.moves_on_paper(plain, board))
     expect board.moves.size == expected.size
     expect Set.of(board.moves.map(id => board.describe(id))) == expected
 
@@ -20,12 +20,6 @@ fn check_against_scratch(puzzle: Puzzle, seed: Int, max_length: Size) {
       for index, move in before { expect ((kept >> index) & 1 == 1) == survivors.has(move) }
     }
   }
-}
-
-fn Board.has_room(self, line: Line) -> Bool {
-  [line.point(0), line.point(@line_length - 1)].all(end => {
-    0 <= end.x + @margin.x < 64 and 0 <= end.y + @margin.y < 64
-  })
 }
 
 test "the move list is the one from scratch, through whole games on the cross" {
@@ -42,6 +36,7 @@ test "the move list is the one from scratch, on any patch of dots" (
   corner: Corner,
   seed: Int,
 ) {
+  set_time_limit(120s)
   (left, top) = match corner {
     :top_left => (0, 0)
     :top_right => (58, 0)
@@ -55,7 +50,7 @@ test "the move list is the one from scratch, on any patch of dots" (
     dots.push(Point { x: left + rng.below(6), y: top + rng.below(6) })
   }
 
-  check_against_scratch(Puzzle(dots, line_length, lines_may_touch), seed, 6)
+  check_against_scratch(Puzzle(dots, line_length, lines_may_touch), seed, 40)
 }
 
 test "no line wraps from the bottom of the paper to the top" {

@@ -1,5 +1,6 @@
 // Puzzles and moves that several modules' tests use.
 import random
+import ./board { Board }
 import ./game { Direction, Game, Line, Move }
 import ./puzzle { LineLength, Point, Puzzle }
 
@@ -23,4 +24,19 @@ pub fn random_game(puzzle: Puzzle, seed: Int, max_length: Size) -> Game {
   }
 
   game
+}
+
+// Returns the moves from scratch whose lines fit on the board's paper.
+pub fn moves_on_paper(game: Game, board: Board) -> List<Move> {
+  game.legal_moves().keys().filter(move => {
+    [move.line.point(0), move.line.point(game.puzzle.line_length - 1)].all(end => {
+      0 <= end.x + board.margin.x < 64 and 0 <= end.y + board.margin.y < 64
+    })
+  })
+}
+
+// Returns the move that puts a dot in the line's first gap.
+pub fn move_on(game: Game, line: Line) -> Move {
+  points = List.filled_by(game.puzzle.line_length, step => line.point(step))
+  Move { dot: points.first_where(point => not game.dots.has(point)) else panic("no gap"), line }
 }

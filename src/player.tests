@@ -1,0 +1,58 @@
+// These compare whole playouts with the plain rules, whichever updater played each turn.
+import random
+import ./game { Game }
+import ./helpers { cross, drawn }
+import ./puzzle { Point, Puzzle }
+
+// Compares the options of the first `close_turns` turns, of every 500th, and of the end, with the
+// moves from scratch.
+fn check_against_scratch(puzzle: Puzzle, seed: Int, close_turns: Size = 200) {
+  board = Board(puzzle)
+  var player = Player(board, random.new(seed)), playout = Playout {}, plain = Game(puzzle)
+
+  // The game that's checked reuses the space of another.
+  for _ in 0..2 { player.play(Policy.uniform(), edit playout) }
+
+  for turn in 0..playout.length {
+    if turn < close_turns or turn % 500 == 0 {
+      lines = playout.options_at(turn).map(id => board.line(id))
+      expected = helpers.moves_on_paper(plain, board).map(move => move.line)
+      expect lines.size == expected.size and Set.of(lines) == Set.of(expected)
+    }
+
+    plain.play(helpers.move_on(plain, board.line(playout.move_at(turn))))
+  }
+
+  expect helpers.moves_on_paper(plain, board).is_empty()
+}
+
+test "a playout's options are those from scratch, on the cross" {
+  check_against_scratch(cross(each(4, 5, 6), each(true, false)), 1)
+}
+
+// A sprint gives up on these, because its list overflows or it reaches the edge.
+test "a playout's options are those from scratch, with short lines" {
+  set_time_limit(120s)
+  check_against_scratch(each(drawn("o", 2, false), drawn("oo\noo", 3)), 1, 60)
+}
+
+type SprintLine = Int where 4 <= it <= 5
+type Offset = Int where 0 <= it <= 58
+
+// A sprint can't play near the top or the left, or on the shorter part of a wrapped diagonal, so
+// the patch may be anywhere. Two dots in opposite corners stop it from being centered.
+test "a playout's options are those from scratch, on a patch anywhere on the paper" (
+  line_length: SprintLine,
+  lines_may_touch: Bool,
+  left: Offset,
+  top: Offset,
+  seed: Int,
+) {
+  set_time_limit(120s)
+  var dots: List<Point> = [Point { x: 0, y: 0 }, Point { x: 63, y: 63 }], rng = random.new(seed)
+  for _ in 0..7 * line_length {
+    dots.push(Point { x: left + rng.below(6), y: top + rng.below(6) })
+  }
+
+  check_against_scratch(Puzzle(dots, line_length, lines_may_touch), seed)
+}

@@ -4,6 +4,9 @@
 // A track is a row, a column or a diagonal of the paper, held in one u64. Diagonals wrap from the
 // bottom of the paper to the top, so each direction has 64 tracks, and lines that would cross that
 // seam are ruled out from the start. A move changes only the four tracks through its dot.
+import ./bitboards {
+  adds_dot, has_counted, has_line, has_no_repeats, is_open, lacks_one, lists_open,
+}
 import ./game { Direction, Line, Move }
 import ./puzzle { LineLength, Point, Puzzle, paper_side }
 
@@ -14,8 +17,8 @@ pub const line_count = track_count * paper_side
 // this identifies a move too.
 pub type LineId = u16 where it < line_count
 
-type Track = Int where 0 <= it < track_count
-type Bit = Int where 0 <= it < paper_side
+pub type Track = Int where 0 <= it < track_count
+pub type Bit = Int where 0 <= it < paper_side
 
 // Each array has a word for each track.
 pub data Masks {
@@ -33,35 +36,68 @@ pub type Board {
   pub readonly masks: Masks,
   pub readonly moves: List<LineId>,
 }
+  claim every track in 0..track_count { @masks.is_current(track, @line_length) }
+  claim lists_bits(@moves, @masks.legal)
+  claim lists_open(@moves, @masks.dots, @masks.allowed, @line_length)
+
+spec fn Masks.is_current(self, track: Track, line_length: LineLength) -> Bool {
+  is_legal_word(@legal[track], @dots[track], @allowed[track], line_length)
+}
+
+spec fn is_legal_word(legal: u64, dots: u64, allowed: u64, line_length: LineLength) -> Bool {
+  every start in 0..64 {
+    has_bit(legal, start) == (has_bit(allowed, start) and lacks_one(dots, start, line_length))
+  }
+}
+
+spec fn lists_bits(ids: [LineId], words: [u64; track_count]) -> Bool {
+  has_no_repeats(ids) and every id: LineId { ids.has(id) == has_line(words, id) }
+}
 
 pub fn Board.new(puzzle: Puzzle) -> Board {
-  var board = Board {
-    line_length: puzzle.line_length,
-    clash_distance: puzzle.line_length - if puzzle.lines_may_touch { 2 } else { 1 },
-    margin: Point {
-      x: centering_margin(puzzle.start.map(dot => dot.x)),
-      y: centering_margin(puzzle.start.map(dot => dot.y)),
-    },
-    masks: Masks { dots: [0; track_count], allowed: [0; track_count], legal: [0; track_count] },
-    moves: [],
+  line_length = puzzle.line_length
+  margin = Point {
+    x: centering_margin(puzzle.start.map(dot => dot.x)),
+    y: centering_margin(puzzle.start.map(dot => dot.y)),
   }
 
-  for id in 0..line_count {
-    line = line_on_paper(LineId(id))
-    if line.point(puzzle.line_length - 1).is_on_paper() {
-      board.masks.allowed[id / paper_side] |= u64(1) << (id % paper_side)
-    }
+  var masks = Masks {
+    dots: [0; track_count],
+    allowed: lines_that_fit(line_length),
+    legal: [0; track_count],
+  }
+
+  var moves = List<LineId>()
+  prove every start in 0..64 { not lacks_one(0, start, line_length) } by {
+    bitboards.blank_lacks_more(start, line_length)
   }
 
   for dot in puzzle.start {
-    _ = board.add_dot(Bit(dot.x + board.margin.x), Bit(dot.y + board.margin.y))
+    invariant every track in 0..track_count { masks.is_current(track, line_length) }
+    invariant lists_bits(moves, masks.legal)
+
+    _ = masks.add_dot(edit moves, line_length, Bit(dot.x + margin.x), Bit(dot.y + margin.y))
   }
 
-  board
+  clash_distance = line_length - if puzzle.lines_may_touch { 2 } else { 1 }
+  Board { line_length, clash_distance, margin, masks, moves }
+}
+
+fn lines_that_fit(line_length: LineLength) -> [u64; track_count] {
+  var starts = [u64(0); track_count]
+  for id in 0..line_count {
+    if line_on_paper(LineId(id)).point(line_length - 1).is_on_paper() {
+      starts[id / paper_side] |= u64(1) << (id % paper_side)
+    }
+  }
+
+  starts
 }
 
 // Goes back to a position of the same puzzle, without allocating.
 pub fn Board.restore(edit self, position: Board) {
+  proved require position.line_length == @line_length
+
   @masks = position.masks
   @moves.clear()
   @moves.extend(position.moves)
@@ -74,22 +110,44 @@ pub fn Board.resume(
   allowed: [u64; track_count],
   moves: [LineId],
 ) {
+  proved require lists_open(moves, dots, allowed, @line_length)
+
   @masks.dots = dots
   @masks.allowed = allowed
-  @masks.legal.fill(0)
-  for id in moves { @masks.legal[Int(id) >> 6] |= u64(1) << (Int(id) & 63) }
+  mark_lines(edit @masks.legal, moves)
+  prove every track in 0..track_count {
+    every start in 0..64 {
+      has_bit(@masks.legal[track], start)
+        == is_open(dots, allowed, @line_length, LineId(64 * track + start))
+    }
+  }
+
   @moves.clear()
   @moves.extend(moves)
+}
+
+inline fn mark_lines(edit words: [u64; track_count], ids: [LineId]) {
+  claim every id: LineId { has_line(words, id) == ids.has(id) }
+
+  words.fill(0)
+  for index, id in ids {
+    invariant every other: LineId { has_line(words, other) == ids[..index].has(other) }
+
+    proof bitboards.one_more_bit(words[Int(id) >> 6], Int(id) & 63)
+    words[Int(id) >> 6] |= u64(1) << (Int(id) & 63)
+  }
 }
 
 // The move has to be one of `moves`. Those that stay legal keep their order, and new ones follow
 // them. If there were at most 64, the result has a bit for each that stayed.
 pub inline fn Board.play(edit self, id: LineId) -> u64 {
   (track, start) = (Int(id) >> 6, Int(id) & 63)
-  (x, y) = locate(track, @empty_bit(id))
+  gap = @empty_bit(id)
+  (x, y) = locate(track, gap)
 
   @masks.allowed[track] &= ~@clashing_starts(start)
-  @add_dot(x, y)
+  proof bitboards.tracks_cross(track, gap, x, y)
+  @masks.add_dot(edit @moves, @line_length, x, y)
 }
 
 pub inline fn Board.clashing_starts(self, start: Bit) -> u64 {
@@ -112,54 +170,150 @@ inline fn Board.empty_bit(self, id: LineId) -> Bit {
   Bit(start + (~@masks.dots[Int(id) >> 6] >> start).trailing_zeros())
 }
 
-inline fn Board.add_dot(edit self, x: Bit, y: Bit) -> u64 {
+// Brings the four tracks through the dot up to date, and then the list.
+inline fn Masks.add_dot(
+  edit self,
+  edit moves: List<LineId>,
+  line_length: LineLength,
+  x: Bit,
+  y: Bit,
+) -> u64 {
+  proved require lists_bits(moves, @legal)
+  proved require every track in 0..track_count {
+    track == bitboards.track_through(x, y, track / 64) or @is_current(track, line_length)
+  }
+
+  claim adds_dot(old @dots, @dots, x, y) and @allowed == old @allowed
+  claim every track in 0..track_count { @is_current(track, line_length) }
+  claim lists_bits(moves, @legal)
+
   // These are in the order of Direction's cases.
   tracks = [y, 64 + x, 128 + ((y - x) & 63), 192 + ((y + x) & 63)]
   bits = [x, y, x, x]
-
-  var dots = [u64(0); 4], newly_legal = [u64(0); 4]
-  for k in 0..4 { dots[k] = @masks.dots[tracks[k]] | (u64(1) << bits[k]) }
-  one_short = one_dot_short(dots, @line_length)
-  for k in 0..4 {
-    legal = one_short[k] & @masks.allowed[tracks[k]]
-    newly_legal[k] = legal & ~@masks.legal[tracks[k]]
-    @masks.dots[tracks[k]] = dots[k]
-    @masks.legal[tracks[k]] = legal
+  prove every k in 0..4 {
+    tracks[k] == bitboards.track_through(x, y, k)
+      and tracks[k] / 64 == k
+      and bits[k] == bitboards.bit_through(x, y, k)
   }
 
-  kept = @drop_illegal_moves()
-  for k in 0..4 { @list_moves(tracks[k], newly_legal[k]) }
+  var dots = [u64(0); 4], newly_legal = [u64(0); 4]
+  for k in 0..4 { dots[k] = @dots[tracks[k]] | (u64(1) << bits[k]) }
+  one_short = one_dot_short(dots, line_length)
+  for k in 0..4 {
+    invariant @allowed == old @allowed
+    invariant every track in 0..track_count {
+      if track / 64 < k and track == tracks[track / 64] {
+        @dots[track] == dots[track / 64]
+          and @is_current(track, line_length)
+          and newly_legal[track / 64] == @legal[track] & ~(old @legal)[track]
+      } else {
+        @dots[track] == (old @dots)[track] and @legal[track] == (old @legal)[track]
+      }
+    }
+
+    legal = one_short[k] & @allowed[tracks[k]]
+    prove is_legal_word(legal, dots[k], @allowed[tracks[k]], line_length) by {
+      bitboards.bitwise(one_short[k], @allowed[tracks[k]])
+    }
+
+    newly_legal[k] = legal & ~@legal[tracks[k]]
+    @dots[tracks[k]] = dots[k]
+    @legal[tracks[k]] = legal
+  }
+
+  prove every id: LineId {
+    (Int(id) / 64 == tracks[Int(id) / 4096] and has_bit(newly_legal[Int(id) / 4096], Int(id) % 64))
+      == (has_line(@legal, id) and not has_line(old @legal, id))
+  } by {
+    bitboards.bitwise(@legal[Int(id) / 64], (old @legal)[Int(id) / 64])
+  }
+
+  kept = drop_illegal_moves(edit moves, @legal)
+  for k in 0..4 {
+    invariant has_no_repeats(moves)
+    invariant every id: LineId {
+      moves.has(id) == (has_line(@legal, id) and (has_line(old @legal, id) or Int(id) / 4096 < k))
+    }
+
+    list_moves(edit moves, tracks[k], newly_legal[k])
+  }
+
   kept
 }
 
 // Whether a move survives is hard to predict, so this doesn't branch on it.
-inline fn Board.drop_illegal_moves(edit self) -> u64 {
+inline fn drop_illegal_moves(edit moves: List<LineId>, legal: [u64; track_count]) -> u64 {
+  proved require has_no_repeats(moves)
+  claim has_no_repeats(moves)
+  claim every id: LineId {
+    moves.has(id) == ((old moves).has(id) and has_line(legal, id))
+  }
+
   var kept_count = 0, kept: u64 = 0
-  for i in 0..@moves.size {
-    id = @moves[i]
-    is_legal = (@masks.legal[Int(id) >> 6] >> (Int(id) & 63)) & 1
-    @moves[kept_count] = id
+  for i in 0..moves.size {
+    invariant 0 <= kept_count <= i and moves.size == old moves.size
+    invariant every later in i..moves.size { moves[later] == (old moves)[later] }
+    invariant has_no_repeats(moves[..kept_count])
+    invariant every other: LineId {
+      moves[..kept_count].has(other) == ((old moves)[..i].has(other) and has_line(legal, other))
+    }
+
+    id = moves[i]
+    is_legal = (legal[Int(id) >> 6] >> (Int(id) & 63)) & 1
+    moves[kept_count] = id
     kept_count += Int(is_legal)
     kept |= is_legal << (i & 63)
   }
 
-  @moves.truncate(kept_count)
+  moves.truncate(kept_count)
   kept
 }
 
-inline fn Board.list_moves(edit self, track: Track, starts: u64) {
+inline fn list_moves(edit moves: List<LineId>, track: Track, starts: u64) {
+  proved require has_no_repeats(moves)
+  proved require every id in moves { Int(id) / 64 != track or not has_bit(starts, Int(id) % 64) }
+  claim has_no_repeats(moves)
+  claim every id: LineId {
+    moves.has(id)
+      == ((old moves).has(id) or (Int(id) / 64 == track and has_bit(starts, Int(id) % 64)))
+  }
+
   var remaining = starts
   while remaining != 0 {
-    @moves.push(LineId(track * 64 + remaining.trailing_zeros()))
+    invariant has_no_repeats(moves)
+    invariant every bit in 0..64 { has_bit(starts, bit) or not has_bit(remaining, bit) }
+    invariant every id: LineId {
+      moves.has(id)
+        == ((old moves).has(id)
+          or (Int(id) / 64 == track
+            and has_bit(starts, Int(id) % 64)
+            and not has_bit(remaining, Int(id) % 64)))
+    }
+
+    proof bitboards.lowest_bit(remaining)
+    moves.push(LineId(track * 64 + remaining.trailing_zeros()))
     remaining &= remaining - 1
   }
 }
 
 // For each of four tracks, returns the starts of the lines that lack exactly one dot.
 inline fn one_dot_short(dots: [u64; 4], line_length: LineLength) -> [u64; 4] {
+  claim every k in 0..4 {
+    every start in 0..64 {
+      has_bit(result[k], start) == lacks_one(dots[k], start, line_length)
+    }
+  }
+
   var full = [u64.max_value(); 4], one_short = [u64(0); 4]
   for step in 0..line_length {
+    invariant every k in 0..4 { has_counted(dots[k], step, full[k], one_short[k]) }
+
     for k in 0..4 {
+      invariant every lane in 0..4 {
+        has_counted(dots[lane], if lane < k { step + 1 } else { step }, full[lane], one_short[lane])
+      }
+
+      proof bitboards.count_next(dots[k], step, full[k], one_short[k])
       has_dot = dots[k] >> step
       one_short[k] = (one_short[k] & has_dot) | (full[k] & ~has_dot)
       full[k] &= has_dot
@@ -170,6 +324,8 @@ inline fn one_dot_short(dots: [u64; 4], line_length: LineLength) -> [u64; 4] {
 }
 
 inline fn bits_between(first: Bit, last: Bit) -> u64 {
+  claim every bit in 0..64 { has_bit(result, bit) == (first <= bit <= last) }
+
   (u64.max_value() <<% first) & (u64.max_value() >> (63 - last))
 }
 
@@ -181,6 +337,8 @@ fn centering_margin(coordinates: [Int]) -> Int {
 // Returns x and y. The tables say how far a step to the next track or the next bit goes, if the
 // paper's points are numbered row by row. That takes no branch on the direction.
 pub inline fn locate(track: Track, bit: Bit) -> (Bit, Bit) {
+  claim result == (bitboards.x_at(track, bit), bitboards.y_at(track, bit))
+
   direction = track >> 6
   cell = (track & 63) * [64, 1, 64, 64][direction] + bit * [1, 64, 65, -63][direction]
   (cell & 63, (cell >> 6) & 63)

@@ -78,3 +78,20 @@ pub spec fn has_no_repeats(ids: [LineId]) -> Bool {
 pub spec fn lists_open(ids: [LineId], dots: Words, allowed: Words, length: LineLength) -> Bool {
   has_no_repeats(ids) and every id: LineId { ids.has(id) == is_open(dots, allowed, length, id) }
 }
+
+pub spec fn is_near(a: LineId, b: LineId, distance: Int) -> Bool {
+  Int(a) / 64 == Int(b) / 64 and (Int(a) - Int(b)).abs() <= distance
+}
+
+// Whether `after` is `before` without the lines that start near this one on its track.
+pub spec fn bars_clashes(before: Words, after: Words, id: LineId, distance: Int) -> Bool {
+  every other: LineId {
+    has_line(after, other) == (has_line(before, other) and not is_near(id, other, distance))
+  }
+}
+
+pub spec fn fit_their_tracks(allowed: Words, length: LineLength) -> Bool {
+  every id: LineId {
+    if has_line(allowed, id) { Int(id) % 64 + length <= 64 }
+  }
+}

@@ -9,6 +9,7 @@ import ./bitboards {
 }
 import ./game { Direction, Line, Move }
 import ./puzzle { LineLength, Point, Puzzle, paper_side }
+import ./sheet { Sheet }
 
 pub const track_count = 4 * paper_side
 pub const line_count = track_count * paper_side
@@ -19,6 +20,11 @@ pub type LineId = u16 where it < line_count
 
 pub type Track = Int where 0 <= it < track_count
 pub type Bit = Int where 0 <= it < paper_side
+
+// Where the puzzle's origin is on the paper.
+pub data Margin { x: Shift, y: Shift }
+
+type Shift = Int where -paper_side < it < paper_side
 
 // Each array has a word for each track.
 pub data Masks {
@@ -32,13 +38,22 @@ pub type Board {
 
   // Lines on a track clash if their starts are no further apart than this.
   pub readonly clash_distance: Bit,
-  pub readonly margin: Point,  // Where the puzzle's origin is on the paper.
+  pub readonly margin: Margin,
   pub readonly masks: Masks,
   pub readonly moves: List<LineId>,
+
+  // The puzzle and the moves so far, as the plain rules have them.
+  pub readonly sheet: ProofOnly<Sheet>,
+  pub readonly played: ProofOnly<List<Move>>,
 }
+  // The updated list is the one from scratch.
+  claim @sheet.lists(@moves, @played)
+
+  claim @sheet.shows(@masks.dots, @masks.allowed, @played)
+  claim @line_length == @sheet.puzzle.line_length and @clash_distance == @sheet.clash_distance()
+  claim @margin == @sheet.margin
   claim every track in 0..track_count { @masks.is_current(track, @line_length) }
   claim lists_bits(@moves, @masks.legal)
-  claim lists_open(@moves, @masks.dots, @masks.allowed, @line_length)
 
 spec fn Masks.is_current(self, track: Track, line_length: LineLength) -> Bool {
   is_legal_word(@legal[track], @dots[track], @allowed[track], line_length)
@@ -55,12 +70,15 @@ spec fn lists_bits(ids: [LineId], words: [u64; track_count]) -> Bool {
 }
 
 pub fn Board.new(puzzle: Puzzle) -> Board {
+  claim identical(result.sheet.puzzle, puzzle) and result.played.is_empty()
+
   line_length = puzzle.line_length
-  margin = Point {
+  margin = Margin {
     x: centering_margin(puzzle.start.map(dot => dot.x)),
     y: centering_margin(puzzle.start.map(dot => dot.y)),
   }
 
+  spec laid = Sheet { puzzle, margin }
   var masks = Masks {
     dots: [0; track_count],
     allowed: lines_that_fit(line_length),
@@ -68,25 +86,53 @@ pub fn Board.new(puzzle: Puzzle) -> Board {
   }
 
   var moves = List<LineId>()
+  spec fitting = masks.allowed
   prove every start in 0..64 { not lacks_one(0, start, line_length) } by {
     bitboards.blank_lacks_more(start, line_length)
   }
 
   for dot in puzzle.start {
     invariant every track in 0..track_count { masks.is_current(track, line_length) }
-    invariant lists_bits(moves, masks.legal)
+    invariant lists_bits(moves, masks.legal) and masks.allowed == fitting
+    invariant every track in 0..track_count {
+      every bit in 0..64 {
+        has_bit(masks.dots[track], bit)
+          == (puzzle.start.has(laid.point(track, bit)) and not _rest.has(laid.point(track, bit)))
+      }
+    }
 
-    _ = masks.add_dot(edit moves, line_length, Bit(dot.x + margin.x), Bit(dot.y + margin.y))
+    (x, y) = (Bit(dot.x + margin.x), Bit(dot.y + margin.y))
+    spec before = masks.dots
+    _ = masks.add_dot(edit moves, line_length, x, y)
+    proof sheet.dot_lands_once(laid, before, masks.dots, x, y)
   }
 
-  clash_distance = line_length - if puzzle.lines_may_touch { 2 } else { 1 }
-  Board { line_length, clash_distance, margin, masks, moves }
+  prove laid.shows_dots(masks.dots, [])
+  prove every id: LineId { has_line(fitting, id) == laid.has_room(laid.line(id)) }
+  prove laid.shows(masks.dots, masks.allowed, [])
+  proof sheet.lists_agree(laid, masks.dots, masks.allowed, [], moves)
+  Board {
+    line_length,
+    clash_distance: line_length - if puzzle.lines_may_touch { 2 } else { 1 },
+    margin,
+    masks,
+    moves,
+    sheet: proof_only(laid),
+    played: proof_only([]),
+  }
 }
 
 fn lines_that_fit(line_length: LineLength) -> [u64; track_count] {
+  claim every id: LineId { has_line(result, id) == fits(id, line_length) }
+
   var starts = [u64(0); track_count]
   for id in 0..line_count {
-    if line_on_paper(LineId(id)).point(line_length - 1).is_on_paper() {
+    invariant every other: LineId {
+      has_line(starts, other) == (other < id and fits(other, line_length))
+    }
+
+    if fits(LineId(id), line_length) {
+      proof bitboards.one_more_bit(starts[id / paper_side], id % paper_side)
       starts[id / paper_side] |= u64(1) << (id % paper_side)
     }
   }
@@ -94,10 +140,16 @@ fn lines_that_fit(line_length: LineLength) -> [u64; track_count] {
   starts
 }
 
+fn fits(id: LineId, line_length: LineLength) -> Bool {
+  line_on_paper(id).point(line_length - 1).is_on_paper()
+}
+
 // Goes back to a position of the same puzzle, without allocating.
 pub fn Board.restore(edit self, position: Board) {
-  proved require position.line_length == @line_length
+  proved require identical(position.sheet, @sheet)
+  claim identical(@sheet, old @sheet) and @played == position.played
 
+  @played = position.played
   @masks = position.masks
   @moves.clear()
   @moves.extend(position.moves)
@@ -109,9 +161,13 @@ pub fn Board.resume(
   dots: [u64; track_count],
   allowed: [u64; track_count],
   moves: [LineId],
+  take played: ProofOnly<List<Move>>,
 ) {
-  proved require lists_open(moves, dots, allowed, @line_length)
+  proved require @sheet.shows(dots, allowed, played) and @sheet.lists(moves, played)
+  claim identical(@sheet, old @sheet) and @played == played
 
+  proof sheet.lists_agree(@sheet, dots, allowed, played, moves)
+  @played = played
   @masks.dots = dots
   @masks.allowed = allowed
   mark_lines(edit @masks.legal, moves)
@@ -138,25 +194,48 @@ inline fn mark_lines(edit words: [u64; track_count], ids: [LineId]) {
   }
 }
 
-// The move has to be one of `moves`. Those that stay legal keep their order, and new ones follow
-// them. If there were at most 64, the result has a bit for each that stayed.
+// Moves that stay legal keep their order, and new ones follow them. If there were at most 64, the
+// result has a bit for each that stayed.
 pub inline fn Board.play(edit self, id: LineId) -> u64 {
+  proved require @moves.has(id)
+  claim identical(@sheet, old @sheet) and @sheet.follows(old @played, id, @played)
+
   (track, start) = (Int(id) >> 6, Int(id) & 63)
   gap = @empty_bit(id)
   (x, y) = locate(track, gap)
+  clashing = @clashing_starts(start)
 
-  @masks.allowed[track] &= ~@clashing_starts(start)
+  spec before = @masks
+  proof bitboards.bitwise(@masks.allowed[track], clashing)
+  @masks.allowed[track] &= ~clashing
+  prove bitboards.bars_clashes(before.allowed, @masks.allowed, id, @clash_distance)
   proof bitboards.tracks_cross(track, gap, x, y)
-  @masks.add_dot(edit @moves, @line_length, x, y)
+  kept = @masks.add_dot(edit @moves, @line_length, x, y)
+
+  proof sheet.play_keeps_picture(
+    @sheet, @played, id, gap, before.dots, before.allowed, @masks.dots, @masks.allowed,
+  )
+  @played = proof_only(@played + [@sheet.move(id, gap)])
+  proof sheet.lists_agree(@sheet, @masks.dots, @masks.allowed, @played, @moves)
+  kept
 }
 
 pub inline fn Board.clashing_starts(self, start: Bit) -> u64 {
+  claim every bit in 0..64 {
+    has_bit(result, bit) == ((bit - start).abs() <= @clash_distance)
+  }
+
   bits_between(max(start - @clash_distance, 0), start + @clash_distance)
 }
 
 // Returns a legal move in the puzzle's own coordinates.
 pub fn Board.describe(self, id: LineId) -> Move {
-  (x, y) = locate(Int(id) >> 6, @empty_bit(id))
+  proved require @moves.has(id)
+  claim result.line == @sheet.line(id) and game.allows(@sheet.puzzle, @played, result)
+
+  gap = @empty_bit(id)
+  proof sheet.gap_is_allowed(@sheet, @masks.dots, @masks.allowed, @played, id, gap)
+  (x, y) = locate(Int(id) >> 6, gap)
   Move { dot: Point { x: x - @margin.x, y: y - @margin.y }, line: @line(id) }
 }
 
@@ -166,7 +245,12 @@ pub fn Board.line(self, id: LineId) -> Line {
 }
 
 inline fn Board.empty_bit(self, id: LineId) -> Bit {
+  proved require @moves.has(id)
+  claim bitboards.is_only_gap(@masks.dots[Int(id) / 64], Int(id) % 64, @line_length, result)
+
   start = Int(id) & 63
+  proof sheet.allowed_lines_fit(@sheet, @masks.dots, @masks.allowed, @played)
+  proof bitboards.first_gap(@masks.dots[Int(id) / 64], start, @line_length)
   Bit(start + (~@masks.dots[Int(id) >> 6] >> start).trailing_zeros())
 }
 
@@ -329,7 +413,7 @@ inline fn bits_between(first: Bit, last: Bit) -> u64 {
   (u64.max_value() <<% first) & (u64.max_value() >> (63 - last))
 }
 
-fn centering_margin(coordinates: [Int]) -> Int {
+fn centering_margin(coordinates: [Int]) -> Shift {
   (low, high) = (coordinates.min() else return 0, coordinates.max() else return 0)
   (paper_side - 1 - (high - low)) / 2 - low
 }

@@ -70,5 +70,5 @@ test "restoring a board undoes its moves" {
   var board = copy start
   for _ in 0..10 { _ = board.play(board.moves[0]) }
   board.restore(start)
-  expect board == start
+  expect board.masks == start.masks and board.moves == start.moves
 }

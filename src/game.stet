@@ -97,11 +97,11 @@ pub spec fn allows(puzzle: Puzzle, moves: [Move], move: Move) -> Bool {
 }
 
 // Whether the point has a dot once this many moves have been played.
-spec fn is_dot(puzzle: Puzzle, moves: [Move], turn: Int, point: Point) -> Bool {
+pub spec fn is_dot(puzzle: Puzzle, moves: [Move], turn: Int, point: Point) -> Bool {
   puzzle.start.has(point) or any earlier, move in moves { earlier < turn and move.dot == point }
 }
 
-spec fn adds_one_dot(puzzle: Puzzle, moves: [Move], turn: Int, move: Move) -> Bool {
+pub spec fn adds_one_dot(puzzle: Puzzle, moves: [Move], turn: Int, move: Move) -> Bool {
   not is_dot(puzzle, moves, turn, move.dot)
     and (any step in 0..puzzle.line_length { move.line.point(step) == move.dot })
     and every step in 0..puzzle.line_length {
@@ -109,7 +109,7 @@ spec fn adds_one_dot(puzzle: Puzzle, moves: [Move], turn: Int, move: Move) -> Bo
     }
 }
 
-spec fn are_apart(puzzle: Puzzle, a: Line, b: Line) -> Bool {
+pub spec fn are_apart(puzzle: Puzzle, a: Line, b: Line) -> Bool {
   not share_segment(a, b, puzzle.line_length)
     and (puzzle.lines_may_touch
       or a.direction != b.direction

@@ -75,7 +75,12 @@ inline fn Player.sprint(
     if played < most { break }
   }
 
-  @board.resume(sprinter.dots, sprinter.allowed, playout.options[playout.work()..][..count])
+  @board.resume(
+    sprinter.dots,
+    sprinter.allowed,
+    playout.options[playout.work()..][..count],
+    proof_only([]),
+  )
   count
 }
 

@@ -53,6 +53,7 @@ pub fn Search.new(opening: Board, levels: LevelCount, iterations: Iterations, rn
 pub fn checked_game(puzzle: Puzzle, moves: [LineId]) -> Game {
   var board = Board(puzzle), played = Game(puzzle)
   for id in moves {
+    if not board.moves.has(id) { panic("the search made a move that wasn't open") }
     played.play(board.describe(id)) catch _ { panic("the search made an illegal move") }
     _ = board.play(id)
   }

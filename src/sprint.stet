@@ -101,6 +101,7 @@ pub simd fn Sprinter.run(
       id = listed[Int(turn.chosen)]
     }
 
+    was_allowed = @allowed[Int(id) >> 6]
     dot = @draw_line(id) else return (index, count)
     straight = @add_dot(table, dot, 0)
     diagonal = @add_dot(table, dot, 2)
@@ -126,6 +127,7 @@ pub simd fn Sprinter.run(
       later = Selection { row: back, lanes: back_mask }
       if later.count() + opened_count > 16 {
         @remove_dot(dot)
+        @allowed[Int(id) >> 6] = was_allowed
         return (index, count)
       }
 
@@ -151,8 +153,7 @@ inline fn load_keys(table: KeyTable, ids: [LineId], selected: u64) -> Row {
   rows.larger([0; 16], row, selected)
 }
 
-// Rules out the lines that clash with this one, and returns its empty point. It does no harm if the
-// plain loop then draws the same line again.
+// Rules out the lines that clash with this one, and returns its empty point.
 inline fn Sprinter.draw_line(edit self, id: LineId) -> Crossing? {
   (track, start) = (Int(id) >> 6, Int(id) & 63)
   gaps = ~@dots[track] & (u64.max_value() <<% start)

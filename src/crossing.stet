@@ -3,7 +3,10 @@
 // Each direction has 16 bits. The low 12 are those of the id of the line that starts four steps
 // before the point, which is the first that could run through it. Those numbers change steadily
 // along a track, so one multiplication finds them all.
-import ./board { track_count }
+part proofs/crossing
+
+import ./bitboards { bit_through, track_through, x_at, y_at }
+import ./board { Bit, Track, locate, track_count }
 import ./puzzle { paper_side }
 
 pub const reach = 4
@@ -32,6 +35,15 @@ pub inline fn Crossing.track(self, direction: Int) -> Int {
 // Only a column's bits count y, so the other three tracks share a number.
 pub inline fn Crossing.first_bit(self, direction: Int) -> Int {
   Int((if direction == 1 { @fields >> 16 } else { @fields }) & 63)
+}
+
+// Whether these are the four tracks through this point.
+pub spec fn Crossing.is_at(self, x: Bit, y: Bit) -> Bool {
+  every direction in 0..4 {
+    @track(direction) == track_through(x, y, direction)
+      and @first_bit(direction) + reach == bit_through(x, y, direction)
+      and @first_line(direction) == 64 * @track(direction) + @first_bit(direction)
+  }
 }
 
 type Tracks {

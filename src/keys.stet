@@ -13,9 +13,17 @@ const lightest = 1e-37
 // This covers the error in the sum of 32 weights that were raised.
 pub const absolute_margin = F32(1e-30)
 
+// A lane with no move in it is 0, so no key is.
+pub spec fn stands_for(key: Key, id: LineId) -> Bool { key != 0 and id_of(key) == id }
+
 // A weight that's too large for an F32 becomes a NaN, which no estimate accepts.
 pub inline fn key_of(id: LineId, weight: F64) -> Key {
-  (F32(max(weight, lightest)).bits() & ~id_bits) | u32(id)
+  claim stands_for(result, id)
+
+  raised = F32(max(weight, lightest))
+  prove raised >= 9e-38 or raised.is_nan()
+  prove raised.bits() > id_bits
+  (raised.bits() & ~id_bits) | u32(id)
 }
 
 pub inline fn id_of(key: Key) -> LineId { LineId(key & id_bits) }

@@ -24,6 +24,11 @@ pub type Policy {
   met: List<LineId>,
   met_bits: [u64; line_count / 64],
 }
+  claim has_every_key(@keys)
+
+pub spec fn has_every_key(table: KeyTable) -> Bool {
+  every id in 0..line_count { keys.stands_for(table[id], LineId(id)) }
+}
 
 // The weights that a policy once had, for the lines that it had met by then.
 pub type Snapshot { weights: List<F64> }

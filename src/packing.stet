@@ -1,4 +1,5 @@
 // Packs the selected lanes of a vector together, in order, by looking up where they are.
+part proofs/packing
 
 pub type Eight = [u32; 8]
 

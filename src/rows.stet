@@ -1,8 +1,10 @@
 // A short move list in vector registers. Its keys come first, and then zeros.
+part proofs/rows
+
 import masks
 import ./board { LineId }
 import ./keys { Bounds, Key, absolute_margin }
-import ./packing
+import ./packing { nibble, nibbles }
 
 pub type Row = [Key; 16]
 
@@ -62,10 +64,18 @@ inline fn compare(totals: Totals, total: Totals, draw: Bounds) -> (u16, u16) {
   (masks.bitmask_x16(k => totals[k] < low[k]), masks.bitmask_x16(k => totals[k] > high[k]))
 }
 
-pub inline fn lanes_with(row: Row, key: Key) -> u32 { masks.bitmask_x16(k => row[k] == key) }
+pub inline fn lanes_with(row: Row, key: Key) -> u32 {
+  claim every k in 0..64 { has_bit(result, k) == (k < 16 and row[k] == key) }
+
+  masks.bitmask_x16(k => row[k] == key)
+}
 
 // Returns the larger key in each lane, counting only the selected lanes of `other`.
 pub inline fn larger(row: Row, other: Row, selected: u64) -> Row {
+  claim every k in 0..16 {
+    result[k] == if has_bit(selected, k) { max(row[k], other[k]) } else { row[k] }
+  }
+
   var keys = copy row
   for k in 0..16 {
     keys[k] = if (selected >> k) & 1 != 0 { max(row[k], other[k]) } else { row[k] }
@@ -75,6 +85,8 @@ pub inline fn larger(row: Row, other: Row, selected: u64) -> Row {
 }
 
 pub inline fn largest(row: Row) -> Key {
+  claim every k in 0..16 { result >= row[k] }
+
   var found: Key = 0
   for k in 0..16 { found = max(found, row[k]) }
   found
@@ -85,17 +97,36 @@ pub data Selection { row: Row, lanes: u16 }
 
 pub inline fn Selection.count(self) -> Int { @lanes.count_ones() }
 
-// Returns the selected keys in order. There must be at most 16, so a part that starts at lane 16 is
+// The selected keys, in order.
+pub spec fn Selection.keys(self) -> [Key] {
+  opaque
+
+  claim result.size == @count()
+  claim every k in 0..result.size { result[k] == @row[nibble(nibbles(@lanes), k)] }
+
+  range_list(0, @count()).map(k => @row[nibble(nibbles(@lanes), k)])
+}
+
+// Whether the row has the keys from this position on, and then zeros.
+pub spec fn holds(row: Row, keys: [Key], from: Int) -> Bool {
+  every k in 0..16 { row[k] == (keys.get(from + k) else 0) }
+}
+
+// Returns the selected keys in order. There are at most 16, so a part that starts at lane 16 is
 // empty, and it doesn't matter how far that's shifted.
 pub inline fn merge(first: Selection, second: Selection, third: Selection) -> Row {
+  proved require first.count() + second.count() + third.count() <= 16
+  claim holds(result, first.keys() + second.keys() + third.keys(), 0)
+
   second_at = first.count()
   third_at = second_at + second.count()
   sources = unpack(
-    packing.nibbles(first.lanes)
-      | (packing.nibbles(second.lanes) <<% ((4 * second_at) & 63))
-      | (packing.nibbles(third.lanes) <<% ((4 * third_at) & 63))
+    nibbles(first.lanes)
+      | (nibbles(second.lanes) <<% ((4 * second_at) & 63))
+      | (nibbles(third.lanes) <<% ((4 * third_at) & 63))
   )
 
+  proof nibbles_join(first.lanes, second.lanes, third.lanes)
   from_third = select(third_at + third.count(), permute(third.row, sources), [0; 16])
   from_second = select(third_at, permute(second.row, sources), from_third)
   select(second_at, permute(first.row, sources), from_second)
@@ -103,24 +134,30 @@ pub inline fn merge(first: Selection, second: Selection, third: Selection) -> Ro
 
 // Returns the selected keys and then all of `rest`, as two rows.
 pub inline fn prepend(first: Selection, rest: Row) -> (Row, Row) {
+  claim holds(result.0, first.keys() + rest, 0) and holds(result.1, first.keys() + rest, 16)
+
   count = first.count()
   var sources = [u32(0); 16]
   for k in 0..16 { sources[k] = u32(k) -% u32(count) }
   rotated = permute(rest, sources)
-  packed = permute(first.row, unpack(packing.nibbles(first.lanes)))
+  packed = permute(first.row, unpack(nibbles(first.lanes)))
   (select(count, packed, rotated), select(count, rotated, [0; 16]))
 }
 
 // Each lane's low four bits get one nibble.
-inline fn unpack(nibbles: u64) -> Row {
+inline fn unpack(word: u64) -> Row {
+  claim every k in 0..16 { Int(result[k] & 15) == nibble(word, k) }
+
   var lanes = [u32(0); 16]
-  for k in 0..16 { lanes[k] = u32.wrap(nibbles >> (32 * (k >> 3))) }
+  for k in 0..16 { lanes[k] = u32.wrap(word >> (32 * (k >> 3))) }
   for k in 0..16 { lanes[k] = lanes[k] >> (4 * (k & 7)) }
   lanes
 }
 
 // Only the low four bits of a source count.
 inline fn permute(row: Row, sources: Row) -> Row {
+  claim every k in 0..16 { result[k] == row[Int(sources[k] & 15)] }
+
   var keys = [Key(0); 16]
   for k in 0..16 { keys[k] = row[Int(sources[k] & 15)] }
   keys
@@ -128,6 +165,10 @@ inline fn permute(row: Row, sources: Row) -> Row {
 
 // Returns `count` lanes of the first row, and the other lanes of the second.
 inline fn select(count: Int, first: Row, second: Row) -> Row {
+  claim every k in 0..16 {
+    result[k] == if k < count { first[k] } else { second[k] }
+  }
+
   var keys = [Key(0); 16]
   limit = i32(count)
   for k in 0..16 {
@@ -138,5 +179,7 @@ inline fn select(count: Int, first: Row, second: Row) -> Row {
 }
 
 pub inline fn store_ids(row: Row, edit ids: [LineId]) {
+  claim ids.size >= 16 and every k in 0..16 { ids[k] == keys.id_of(row[k]) }
+
   for k in 0..16 { ids[k] = keys.id_of(row[k]) }
 }

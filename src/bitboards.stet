@@ -95,3 +95,15 @@ pub spec fn fit_their_tracks(allowed: Words, length: LineLength) -> Bool {
     if has_line(allowed, id) { Int(id) % 64 + length <= 64 }
   }
 }
+
+pub spec fn runs_through(id: LineId, length: LineLength, x: Bit, y: Bit) -> Bool {
+  direction = Int(id) / 4096
+  Int(id) / 64 == track_through(x, y, direction)
+    and Int(id) % 64 <= bit_through(x, y, direction) < Int(id) % 64 + length
+}
+
+pub spec fn is_blank_at(dots: Words, x: Bit, y: Bit) -> Bool {
+  every direction in 0..4 {
+    not has_bit(dots[track_through(x, y, direction)], bit_through(x, y, direction))
+  }
+}

@@ -37,12 +37,16 @@ pub inline fn Crossing.first_bit(self, direction: Int) -> Int {
   Int((if direction == 1 { @fields >> 16 } else { @fields }) & 63)
 }
 
+pub spec fn Crossing.x(self) -> Bit { (@first_bit(0) + reach) % 64 }
+pub spec fn Crossing.y(self) -> Bit { (@first_bit(1) + reach) % 64 }
+
 // Whether these are the four tracks through this point.
 pub spec fn Crossing.is_at(self, x: Bit, y: Bit) -> Bool {
   every direction in 0..4 {
     @track(direction) == track_through(x, y, direction)
       and @first_bit(direction) + reach == bit_through(x, y, direction)
       and @first_line(direction) == 64 * @track(direction) + @first_bit(direction)
+      and Int(@field(direction)) % 4096 == @first_line(direction) % 4096
   }
 }
 

@@ -107,6 +107,21 @@ pub spec fn Selection.keys(self) -> [Key] {
   range_list(0, @count()).map(k => @row[nibble(nibbles(@lanes), k)])
 }
 
+pub spec fn Selection.has(self, id: LineId) -> Bool {
+  any k in 0..16 { has_bit(@lanes, k) and keys.id_of(@row[k]) == id }
+}
+
+// Whether each selected lane has a key, and a line of its own.
+pub spec fn Selection.is_distinct(self) -> Bool {
+  every k in 0..16 {
+    if has_bit(@lanes, k) {
+      @row[k] != 0 and every earlier in 0..k {
+        not has_bit(@lanes, earlier) or keys.id_of(@row[earlier]) != keys.id_of(@row[k])
+      }
+    }
+  }
+}
+
 // Whether the row has the keys from this position on, and then zeros.
 pub spec fn holds(row: Row, keys: [Key], from: Int) -> Bool {
   every k in 0..16 { row[k] == (keys.get(from + k) else 0) }

@@ -5,14 +5,23 @@
 //
 // Choosing a move takes as long as playing it, so the two overlap: the processor goes ahead with
 // the heaviest move, which is the choice 7 times in 8, and turns back if it wasn't.
+part proofs/sprint
+
 import masks
-import ./board { Board, LineId, track_count }
+import ./bitboards {
+  Words, adds_dot, bars_clashes, bit_through, dot_count, fit_their_tracks, has_line, has_no_repeats,
+  is_blank_at, is_near, is_open, lacks_one, lists_open, runs_through, track_through, with_bit, x_at,
+  y_at,
+}
+import ./board { Bit, Board, LineId, track_count }
 import ./crossing { Crossing, reach }
 import ./draws { Draws }
-import ./keys { Key }
+import ./keys { Key, id_of, stands_for }
 import ./playout { Turn, spare_options }
-import ./policy { KeyTable, Policy }
+import ./policy { KeyTable, Policy, has_every_key }
+import ./puzzle { LineLength }
 import ./rows { Row, Selection }
+import ./sheet { Sheet }
 
 pub const max_options = 32
 
@@ -26,33 +35,90 @@ pub type Sprinter {
   line_length: u32,
   clash_distance: u32,
   running_totals: [F64; max_options] = [0.0; max_options],
+  pub readonly sheet: ProofOnly<Sheet>,
+}
+  claim @line_length == @sheet.puzzle.line_length <= reach + 1
+    and @clash_distance == @sheet.clash_distance()
+  claim every window in 0..512 {
+    is_window_entry(@one_short[window], u64(window), @sheet.puzzle.line_length)
+  }
+  claim every start in 0..65 - @line_length {
+    every bit in 0..64 {
+      has_bit(@clear_of[start], bit) == ((bit - start).abs() > @clash_distance)
+    }
+  }
+
+spec fn is_window_entry(starts: u8, window: u64, length: LineLength) -> Bool {
+  every start in 0..64 {
+    has_bit(starts, start)
+      == (start <= reach < start + length and lacks_one(with_bit(window, reach), start, length))
+  }
 }
 
 // Returns none if the puzzle's lines are too long.
 pub fn Sprinter.new(board: Board) -> Sprinter? {
-  (length, distance) = (board.line_length, board.clash_distance)
+  claim if result is some(sprinter) { identical(sprinter.sheet, board.sheet) }
+
+  length = board.line_length
   if length > reach + 1 { return none }
 
   var one_short = [u8(0); 512], clear_of = [u64(0); 64]
   for window in 0..512 {
-    for start in reach + 1 - length..=reach {
-      dots = ((window | (1 << reach)) >> start) & ((1 << length) - 1)
-      if dots.count_ones() == length - 1 { one_short[window] |= u8(1) << start }
-    }
+    invariant every done in 0..window { is_window_entry(one_short[done], u64(done), length) }
+
+    one_short[window] = window_entry(u64(window), length)
   }
 
-  for start in 0..=64 - length { clear_of[start] = ~board.clashing_starts(start) }
+  for start in 0..65 - length {
+    invariant every done in 0..start {
+      every bit in 0..64 {
+        has_bit(clear_of[done], bit) == ((bit - done).abs() > board.clash_distance)
+      }
+    }
+
+    clashing = board.clashing_starts(start)
+    prove every bit in 0..64 { has_bit(~clashing, bit) != has_bit(clashing, bit) } by bits
+    clear_of[start] = ~clashing
+  }
+
   Sprinter {
     dots: board.masks.dots,
     allowed: board.masks.allowed,
     one_short,
     clear_of,
     line_length: u32(length),
-    clash_distance: u32(distance),
+    clash_distance: u32(board.clash_distance),
+    sheet: board.sheet,
   }
 }
 
+fn window_entry(window: u64, length: LineLength) -> u8 {
+  require length <= reach + 1
+  claim is_window_entry(result, window, length)
+
+  dots = window | (1 << reach)
+  var starts: u64 = 0
+  for start in reach + 1 - length..reach + 1 {
+    invariant every bit in 0..64 {
+      has_bit(starts, bit)
+        == (reach < bit + length and bit < start and lacks_one(dots, bit, length))
+    }
+
+    proof bitboards.gaps_by_count(dots, start, length)
+    proof bitboards.one_more_bit(starts, start)
+    if ((dots >> start) & ((u64(1) << length) - 1)).count_ones() == length - 1 {
+      starts |= u64(1) << start
+    }
+  }
+
+  u8(starts)
+}
+
 pub simd fn Sprinter.start_from(edit self, board: Board) {
+  claim @dots == board.masks.dots
+    and @allowed == board.masks.allowed
+    and identical(@sheet, old @sheet)
+
   for track in 0..track_count { @dots[track] = board.masks.dots[track] }
   for track in 0..track_count { @allowed[track] = board.masks.allowed[track] }
 }
@@ -95,7 +161,7 @@ pub simd fn Sprinter.run(
     }
 
     turn.chosen = u16(passed.count_ones())
-    var id = keys.id_of(guess)
+    var id = id_of(guess)
     if Int(passed) + 1 != guessed {
       // This has to stay a branch, or every turn would wait for its choice.
       id = listed[Int(turn.chosen)]
@@ -103,8 +169,7 @@ pub simd fn Sprinter.run(
 
     was_allowed = @allowed[Int(id) >> 6]
     dot = @draw_line(id) else return (index, count)
-    straight = @add_dot(table, dot, 0)
-    diagonal = @add_dot(table, dot, 2)
+    (straight, diagonal) = @add_dot(table, dot)
 
     // The next turn waits for its guess, so that comes before the list.
     front_mask = survivors(front, id, dot, limits)
@@ -148,6 +213,10 @@ pub simd fn Sprinter.run(
 }
 
 inline fn load_keys(table: KeyTable, ids: [LineId], selected: u64) -> Row {
+  claim ids.size >= 16 and every k in 0..16 {
+    result[k] == if has_bit(selected, k) { table[Int(ids[k])] } else { 0 }
+  }
+
   var row = [Key(0); 16]
   for k in 0..16 { row[k] = table[Int(ids[k])] }
   rows.larger([0; 16], row, selected)
@@ -155,17 +224,88 @@ inline fn load_keys(table: KeyTable, ids: [LineId], selected: u64) -> Row {
 
 // Rules out the lines that clash with this one, and returns its empty point.
 inline fn Sprinter.draw_line(edit self, id: LineId) -> Crossing? {
+  spec length = old @sheet.puzzle.line_length
+  spec gap = first_gap(old @dots, id)
+  claim identical(self, Sprinter { ..old self, allowed: @allowed })
+  claim every track in 0..track_count {
+    @allowed[track] == (old @allowed)[track] or (result is not none and track == Int(id) / 64)
+  }
+
+  claim if result is some(dot) {
+    gap < 64
+      and dot.x() == x_at(Int(id) / 64, gap)
+      and dot.y() == y_at(Int(id) / 64, gap)
+      and dot.is_at(dot.x(), dot.y())
+  }
+
+  claim if result is not none and Int(id) % 64 + length <= 64 {
+    bars_clashes(old @allowed, @allowed, id, @clash_distance)
+  }
+
   (track, start) = (Int(id) >> 6, Int(id) & 63)
   gaps = ~@dots[track] & (u64.max_value() <<% start)
   dot = try Crossing.at(track, gaps.trailing_zeros())
+  proof crossing.crossing_is_at_its_point(track, gaps.trailing_zeros())
+  proof bitboards.bitwise(@allowed[track], @clear_of[start])
   @allowed[track] &= @clear_of[start]
   dot
 }
 
+// Returns the lines that the dot has opened along its row and column, and along its diagonals.
+inline fn Sprinter.add_dot(edit self, table: KeyTable, dot: Crossing) -> (Selection, Selection) {
+  spec length = old @sheet.puzzle.line_length
+  proved require has_every_key(table) and dot.is_at(dot.x(), dot.y())
+  claim identical(self, Sprinter { ..old self, dots: @dots })
+    and adds_dot(old @dots, @dots, dot.x(), dot.y())
+  claim selects_opened(result.0, 0, dot, @dots, @allowed, length)
+  claim selects_opened(result.1, 2, dot, @dots, @allowed, length)
+
+  straight = @add_to_pair(table, dot, 0)
+  diagonal = @add_to_pair(table, dot, 2)
+  proof pair_selects_opened(straight, 0, table, dot, @dots, @allowed, length)
+  proof pair_selects_opened(diagonal, 2, table, dot, @dots, @allowed, length)
+  (straight, diagonal)
+}
+
 // Adds a dot to the tracks of this direction and the next. Of eight lines on each, it selects those
 // that the dot has opened.
-inline fn Sprinter.add_dot(edit self, table: KeyTable, dot: Crossing, direction: Int) -> Selection {
-  opened = @add_to_track(dot, direction) | (@add_to_track(dot, direction + 1) << 8)
+inline fn Sprinter.add_to_pair(
+  edit self,
+  table: KeyTable,
+  dot: Crossing,
+  direction: Int,
+) -> Selection {
+  spec length = old @sheet.puzzle.line_length
+  proved require dot.is_at(dot.x(), dot.y()) and 0 <= direction <= 2
+  claim identical(self, Sprinter { ..old self, dots: @dots })
+  claim every track in 0..track_count {
+    @dots[track]
+      == if track == dot.track(direction) or track == dot.track(direction + 1) {
+        with_bit((old @dots)[track], bit_through(dot.x(), dot.y(), track / 64))
+      } else {
+        (old @dots)[track]
+      }
+  }
+
+  claim every half in 0..2 {
+    every k in 0..8 {
+      result.row[8 * half + k] == table[dot.first_line(direction + half) + k]
+        and has_bit(result.lanes, 8 * half + k) == opens(
+          @dots[dot.track(direction + half)],
+          @allowed[dot.track(direction + half)],
+          dot.first_bit(direction + half),
+          k,
+          length,
+        )
+    }
+  }
+
+  (first, second) = (@add_to_track(dot, direction), @add_to_track(dot, direction + 1))
+  opened = first | (second << 8)
+  prove every k in 0..8 {
+    has_bit(opened, k) == has_bit(first, k) and has_bit(opened, 8 + k) == has_bit(second, k)
+  } by bits
+
   var row = [Key(0); 16]
   for k in 0..8 { row[k] = table[dot.first_line(direction) + k] }
   for k in 0..8 { row[8 + k] = table[dot.first_line(direction + 1) + k] }
@@ -173,14 +313,59 @@ inline fn Sprinter.add_dot(edit self, table: KeyTable, dot: Crossing, direction:
 }
 
 inline fn Sprinter.add_to_track(edit self, dot: Crossing, direction: Int) -> u64 {
+  spec length = old @sheet.puzzle.line_length
+  proved require dot.is_at(dot.x(), dot.y()) and 0 <= direction < 4
+  claim identical(self, Sprinter { ..old self, dots: @dots })
+  claim every track in 0..track_count {
+    @dots[track]
+      == if track == dot.track(direction) {
+        with_bit((old @dots)[track], dot.first_bit(direction) + reach)
+      } else {
+        (old @dots)[track]
+      }
+  }
+
+  claim result < 256 and every k in 0..8 {
+    has_bit(result, k) == opens(
+      @dots[dot.track(direction)],
+      @allowed[dot.track(direction)],
+      dot.first_bit(direction),
+      k,
+      length,
+    )
+  }
+
   (track, first) = (dot.track(direction), dot.first_bit(direction))
   dots = @dots[track]
+  window = (dots >> first) & 511
+  proof window_finds_opened(@one_short[Int(window)], dots, @allowed[track], first, length)
   @dots[track] = dots | (u64(1 << reach) <<% first)
-  u64(@one_short[Int((dots >> first) & 511)]) & (@allowed[track] >> first)
+  u64(@one_short[Int(window)]) & (@allowed[track] >> first)
 }
 
 inline fn Sprinter.remove_dot(edit self, dot: Crossing) {
+  proved require dot.is_at(dot.x(), dot.y())
+  claim identical(self, Sprinter { ..old self, dots: @dots })
+  claim every track in 0..track_count {
+    @dots[track]
+      == if track == dot.track(track / 64) {
+        without_dot((old @dots)[track], dot.first_bit(track / 64))
+      } else {
+        (old @dots)[track]
+      }
+  }
+
   for direction in 0..4 {
+    invariant identical(self, Sprinter { ..old self, dots: @dots })
+    invariant every track in 0..track_count {
+      @dots[track]
+        == if track / 64 < direction and track == dot.track(track / 64) {
+          without_dot((old @dots)[track], dot.first_bit(track / 64))
+        } else {
+          (old @dots)[track]
+        }
+    }
+
     @dots[dot.track(direction)] &= ~(u64(1 << reach) <<% dot.first_bit(direction))
   }
 }
@@ -189,13 +374,20 @@ inline fn Sprinter.remove_dot(edit self, dot: Crossing) {
 const id_shift = 18
 const field_shift = 20
 
-type Limits { clash_distance: Row, clash_range: u32, line_range: u32 }
+type Limits { clash_distance: Row, clash_range: u32, line_range: u32, sheet: ProofOnly<Sheet> }
+  claim @sheet.puzzle.line_length <= reach + 1
+  claim every k in 0..16 { @clash_distance[k] == @sheet.clash_distance() << id_shift }
+  claim @clash_range == (2 * @sheet.clash_distance()) << id_shift
+  claim @line_range == (@sheet.puzzle.line_length - 1) << field_shift
 
 inline fn Sprinter.limits(self) -> Limits {
+  claim identical(result.sheet, @sheet)
+
   Limits {
     clash_distance: [@clash_distance << id_shift; 16],
     clash_range: (2 * @clash_distance) << id_shift,
     line_range: (@line_length - 1) << field_shift,
+    sheet: @sheet,
   }
 }
 
@@ -203,11 +395,40 @@ inline fn Sprinter.limits(self) -> Limits {
 // a range of ids. One that spills onto the track before only meets lines that would leave the
 // paper.
 inline fn survivors(row: Row, played: LineId, dot: Crossing, limits: Limits) -> u16 {
+  proved require dot.is_at(dot.x(), dot.y())
+    and Int(played) % 64 + limits.sheet.puzzle.line_length <= 64
+  claim selects_survivors(Selection { row, lanes: result }, played, dot, limits.sheet)
+
   var fields = [u32(0); 8], firsts = [u32(0); 16], first_clash = [u32(0); 16]
   for k in 0..8 { fields[k] = dot.field(k & 3) }
   for k in 0..16 { firsts[k] = fields[Int((row[k] >> 12) & 7)] }
   for k in 0..16 {
     first_clash[k] = (u32(played) << id_shift) -% limits.clash_distance[k]
+  }
+
+  prove every k in 0..16 { firsts[k] == dot.field(Int(id_of(row[k])) / 4096) } by {
+    direction_of_key(row[k])
+  }
+
+  prove every k in 0..16 {
+    if Int(id_of(row[k])) % 64 + limits.sheet.puzzle.line_length <= 64 {
+      ((row[k] <<% id_shift) -% first_clash[k] > limits.clash_range)
+        == not is_near(played, id_of(row[k]), limits.sheet.clash_distance())
+    }
+  } by {
+    clashes_are_a_range(
+      row[k],
+      played,
+      u32(limits.sheet.clash_distance()),
+      limits.sheet.puzzle.line_length,
+    )
+  }
+
+  prove every k in 0..16 {
+    ((firsts[k] -% (row[k] -% reach)) <<% field_shift > limits.line_range)
+      == not runs_through(id_of(row[k]), limits.sheet.puzzle.line_length, dot.x(), dot.y())
+  } by {
+    lines_through_are_a_range(row[k], dot, limits.sheet.puzzle.line_length)
   }
 
   masks.bitmask_x16(k => {

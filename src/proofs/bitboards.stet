@@ -95,3 +95,47 @@ pub proof fn blank_lacks_more(start: Int, length: LineLength) {
 
   prove not has_bit(0, start) and not has_bit(0, start + 1)
 }
+
+// A new dot fills the open lines through it, and makes no difference to lines that miss it.
+pub proof fn dot_changes_its_lines(dots: u64, start: Int, length: LineLength, added: Bit) {
+  require not has_bit(dots, added)
+  claim if start <= added < start + length {
+    not (lacks_one(dots, start, length) and lacks_one(with_bit(dots, added), start, length))
+  } else {
+    lacks_one(dots, start, length) == lacks_one(with_bit(dots, added), start, length)
+  }
+
+  one_more_bit(dots, added)
+  unfold lacks_one(dots, start, length)
+  unfold lacks_one(with_bit(dots, added), start, length)
+  if not start <= added < start + length {
+    prove every gap in start..start + length {
+      is_only_gap(dots, start, length, gap)
+        == is_only_gap(with_bit(dots, added), start, length, gap)
+    }
+  }
+}
+
+pub spec fn dot_count(dots: u64, start: Bit, length: Bit) -> Int {
+  ((dots >> start) & ((u64(1) << length) - 1)).count_ones()
+}
+
+pub proof fn gaps_by_count(dots: u64, start: Bit, length: Bit) {
+  require length <= 5
+  decreases length
+  claim 0 <= dot_count(dots, start, length) <= length
+  claim is_full(dots, start, length) == (dot_count(dots, start, length) == length)
+  claim lacks_one(dots, start, length) == (dot_count(dots, start, length) == length - 1)
+
+  if length > 0 {
+    gaps_by_count(dots, start, length - 1)
+    one_bit_longer(dots, start, length - 1)
+    prove dot_count(dots, start, length)
+      == dot_count(dots, start, length - 1) + Int(has_bit(dots, start + length - 1)) by bits
+  }
+}
+
+pub proof fn join_without_repeats(first: [LineId], second: [LineId]) {
+  require has_no_repeats(first), has_no_repeats(second), every id in first { not second.has(id) }
+  claim has_no_repeats(first + second)
+}

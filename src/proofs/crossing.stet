@@ -39,6 +39,7 @@ fn is_right(track: Track, bit: Bit) -> Bool {
   every direction in 0..4 {
     found.first_bit(direction) + reach < paper_side
       and locate(found.track(direction), found.first_bit(direction) + reach) == locate(track, bit)
+      and Int(found.field(direction)) % 4096 == found.first_line(direction) % 4096
       and found.first_line(direction) == 64 * found.track(direction) + found.first_bit(direction)
   }
 }

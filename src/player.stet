@@ -2,7 +2,7 @@
 import random { Rng }
 import ./board { Board }
 import ./draws { Draws }
-import ./playout { Playout }
+import ./playout { Playout, Turn }
 import ./policy { Policy }
 import ./sprint { Sprinter, max_options }
 
@@ -66,8 +66,18 @@ inline fn Player.sprint(
     (length, start) = (playout.length, playout.work())
     playout.make_room(start + max_options)
     most = min(@draws.ready_count(), playout.turns.size - length)
+    earlier: ProofOnly<List<Turn>> = proof_only(playout.turns[..length])
     edit turns = playout.turns[length..length + most]
-    (played, left) = sprinter.run(policy, @draws, edit turns, edit playout.options, start, count)
+    (played, left) = sprinter.run(
+      policy,
+      @draws,
+      edit turns,
+      edit playout.options,
+      start,
+      count,
+      earlier,
+      edit playout.played,
+    )
     playout.length += played
     @draws.skip(played)
     count = left

@@ -1,5 +1,9 @@
 // A game, with the choice that it had at each turn, so that learning needn't replay it.
+part proofs/playout
+
 import ./board { LineId }
+import ./game { Move }
+import ./sheet { Sheet }
 
 // Vector code may read or write this many options from the start of any turn's.
 pub const spare_options = 96
@@ -19,6 +23,25 @@ pub data Playout {
   options: List<LineId> = [],  // Each turn's legal moves, one turn after another.
   turns: List<Turn> = [],
   length: Size = 0,
+  played: ProofOnly<List<Move>> = proof_only([]),  // The game, as the plain rules have it.
+}
+
+// Whether each turn's options are the list from scratch, and the one that was chosen was played.
+pub spec fn records(sheet: Sheet, options: [LineId], turns: [Turn], played: [Move]) -> Bool {
+  opaque
+
+  claim if result { end_of(turns) <= options.size and played.size == turns.size }
+
+  played.size == turns.size and end_of(turns) <= options.size and every number, turn in turns {
+    start = end_of(turns[..number])
+    start + turn.chosen < turn.end <= end_of(turns)
+      and sheet.lists(options[start..turn.end], played[..number])
+      and played[number].line == sheet.line(options[start + turn.chosen])
+  }
+}
+
+pub spec fn end_of(turns: [Turn]) -> Int {
+  if turns.last() is some(turn) { turn.end } else { 0 }
 }
 
 // A measure of the time that the game took to play.

@@ -2,6 +2,7 @@
 part proofs/rows
 
 import masks
+import ./bitboards
 import ./board { LineId }
 import ./keys { Bounds, Key, absolute_margin }
 import ./packing { nibble, nibbles }
@@ -121,6 +122,8 @@ pub spec fn Selection.is_distinct(self) -> Bool {
     }
   }
 }
+
+pub spec fn ids_of(listed: [Key]) -> [LineId] { listed.map(key => keys.id_of(key)) }
 
 // Whether the row has the keys from this position on, and then zeros.
 pub spec fn holds(row: Row, keys: [Key], from: Int) -> Bool {

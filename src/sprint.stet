@@ -16,12 +16,13 @@ import ./bitboards {
 import ./board { Bit, Board, LineId, track_count }
 import ./crossing { Crossing, reach }
 import ./draws { Draws }
+import ./game { Move }
 import ./keys { Key, id_of, stands_for }
-import ./playout { Turn, spare_options }
+import ./playout { Turn, end_of, records, spare_options }
 import ./policy { KeyTable, Policy, has_every_key }
 import ./puzzle { LineLength }
-import ./rows { Row, Selection }
-import ./sheet { Sheet }
+import ./rows { Row, Selection, ids_of }
+import ./sheet as sheets { Sheet }
 
 pub const max_options = 32
 
@@ -123,6 +124,21 @@ pub simd fn Sprinter.start_from(edit self, board: Board) {
   for track in 0..track_count { @allowed[track] = board.masks.allowed[track] }
 }
 
+// Whether these turns are recorded, and the bitboards and the list that follow them are right.
+pub spec fn Sprinter.is_up_to_date(
+  self,
+  options: [LineId],
+  turns: [Turn],
+  played: [Move],
+  count: Size,
+) -> Bool {
+  end = end_of(turns)
+  records(@sheet, options, turns, played)
+    and @sheet.shows(@dots, @allowed, played)
+    and end + count <= options.size
+    and @sheet.lists(options[end..end + count], played)
+}
+
 // Fills in as many of `turns` as it can. The legal moves are `options[first..first + first_count]`,
 // and each turn's are written after the last's. Returns the number of turns that it played, and of
 // moves that are legal then.
@@ -134,8 +150,13 @@ pub simd fn Sprinter.run(
   edit options: [LineId],
   first: Size,
   first_count: Size,
+  earlier: ProofOnly<List<Turn>>,
+  edit played: ProofOnly<List<Move>>,
 ) -> (Size, Size) {
   require turns.size <= draws.ready_count(), 0 < first_count <= max_options
+  proved require first == end_of(earlier) and @is_up_to_date(options, earlier, played, first_count)
+  claim identical(@sheet, old @sheet) and result.0 <= turns.size and result.1 <= max_options
+  claim @is_up_to_date(options, earlier + turns[..result.0], played, result.1)
 
   table = policy.keys
   var start: Size = first, count: Int = first_count
@@ -143,7 +164,22 @@ pub simd fn Sprinter.run(
   var back = load_keys(table, options[first + 16..first + 32], ((u64(1) << count) - 1) >> 16)
   var guess = rows.largest(rows.larger(front, back, 0xffff))
   limits = @limits()
+  prove every k in 0..16 {
+    has_bit((u64(1) << count) - 1, k) == (k < count)
+      and has_bit(((u64(1) << count) - 1) >> 16, k) == (16 + k < count)
+  } by bits
+
+  proof first_rows(table, options[first..first + count], front, back)
+  spec var recorded = earlier
   for index, edit turn in turns {
+    invariant identical(@sheet, old @sheet) and 0 < count <= max_options and guess != 0
+    invariant recorded == earlier + turns[..index] and start == end_of(recorded)
+    invariant @is_up_to_date(options, recorded, played, count)
+    invariant mirror(front, back, options[start..start + count])
+
+    spec (dots, allowed, options_before, ids) =
+      (@dots, @allowed, options, options[start..start + count])
+    proof sheets.lists_agree(@sheet, dots, allowed, played, ids)
     if start > options.size - spare_options { return (index, count) }
     edit listed = options[start..start + 2 * max_options]
 
@@ -164,8 +200,12 @@ pub simd fn Sprinter.run(
     var id = id_of(guess)
     if Int(passed) + 1 != guessed {
       // This has to stay a branch, or every turn would wait for its choice.
-      id = listed[Int(turn.chosen)]
+      id = listed[..count][Int(turn.chosen)]
     }
+
+    proof if Int(passed) + 1 == guessed { right_guess(front, back, ids, guess, guessed, passed) }
+    prove turn.chosen < count and id == ids[Int(turn.chosen)]
+    proof listed_move(@sheet, dots, allowed, played, ids, id)
 
     was_allowed = @allowed[Int(id) >> 6]
     dot = @draw_line(id) else return (index, count)
@@ -183,16 +223,32 @@ pub simd fn Sprinter.run(
     guess = rows.largest(rows.larger(heaviest, diagonal.row, diagonal.lanes))
 
     kept = Selection { row: front, lanes: front_mask }
+    later = Selection { row: back, lanes: back_mask }
+    spec next = kept.keys() + later.keys() + straight.keys() + diagonal.keys()
+    proof {
+      rows_select_survivors(kept, later, ids, id, dot, @sheet)
+      next_list(
+        @sheet, id, dot, dots, allowed, @dots, @allowed, ids, kept, later, straight, diagonal,
+      )
+      selection_has_a_key(kept)
+      selection_has_a_key(later)
+      selection_has_a_key(straight)
+      selection_has_a_key(diagonal)
+      prove next.size == 0 or guess != 0
+    }
+
     opened_count = straight.count() + diagonal.count()
     var next_count = kept.count() + opened_count
     if count <= 16 and next_count <= 16 {
       front = rows.merge(kept, straight, diagonal)
       turn.kept = front_mask
     } else {
-      later = Selection { row: back, lanes: back_mask }
       if later.count() + opened_count > 16 {
+        spec added = @dots
         @remove_dot(dot)
         @allowed[Int(id) >> 6] = was_allowed
+        proof removing_undoes_adding(dots, added, @dots, dot)
+        prove @allowed == allowed
         return (index, count)
       }
 
@@ -202,10 +258,38 @@ pub simd fn Sprinter.run(
       turn.kept = u32(front_mask) | (u32(back_mask) << 16)
     }
 
+    prove next_count == next.size
+      and rows.holds(front, next, 0)
+      and (next.size <= 16 or rows.holds(back, next, 16))
     rows.store_ids(front, edit listed[count..count + 16])
+    prove listed[..count] == ids and listed[count..count + next_count] == ids_of(next)
     start += count
     turn.end = u32(start)
     count = next_count
+
+    spec move = @sheet.move(id, first_gap(dots, id))
+    proof {
+      prove options[start..start + count] == ids_of(next)
+        and options[end_of(recorded)..start] == ids
+      rows_mirror_keys(front, back, next)
+      sheets.play_keeps_picture(
+        @sheet,
+        played,
+        id,
+        first_gap(dots, id),
+        dots,
+        allowed,
+        @dots,
+        @allowed,
+      )
+      sheets.lists_agree(@sheet, @dots, @allowed, played + [move], ids_of(next))
+      playout.later_options_are_free(@sheet, options_before, options, recorded, played)
+      playout.one_more_turn(@sheet, options, recorded, played, turn, played + [move])
+    }
+
+    played = proof_only(played + [move])
+    spec recorded = recorded + [turn]
+    prove recorded == earlier + turns[..index + 1]
     if count == 0 { return (index + 1, 0) }
   }
 

@@ -11,7 +11,16 @@ fn sprint_from_opening(puzzle: Puzzle, seed: Int) -> (Size, Size) {
   draws.top_up()
   playout.make_room(200 * max_options)
   playout.begin_turn(board.moves)
-  sprinter.run(Policy.uniform(), draws, edit turns, edit playout.options, 0, board.moves.size)
+  sprinter.run(
+    Policy.uniform(),
+    draws,
+    edit turns,
+    edit playout.options,
+    0,
+    board.moves.size,
+    proof_only([]),
+    edit playout.played,
+  )
 }
 
 // The comparisons with the plain version would pass even if every sprint gave up at once.

@@ -48,3 +48,14 @@ proof fn nibbles_join(first: u16, second: u16, third: u16) {
     third.count_ones(),
   )
 }
+
+pub proof fn keys_list_selection(part: Selection) {
+  require part.is_distinct()
+  claim not part.keys().has(0) and bitboards.has_no_repeats(ids_of(part.keys()))
+  claim every id: LineId { ids_of(part.keys()).has(id) == part.has(id) }
+
+  keys_are_selected(part)
+  prove every k in 0..part.count() {
+    ids_of(part.keys())[k] == keys.id_of(part.row[nibble(nibbles(part.lanes), k)])
+  }
+}

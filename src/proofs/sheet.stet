@@ -198,3 +198,31 @@ proof fn every_line_has_an_id(sheet: Sheet, line: Line) {
     prove sheet.line(LineId(64 * track + bit)) == line
   }
 }
+
+pub proof fn gap_is_blank(
+  sheet: Sheet,
+  dots: Words,
+  allowed: Words,
+  played: [Move],
+  track: Track,
+  gap: Bit,
+) {
+  spec (x, y) = (x_at(track, gap), y_at(track, gap))
+
+  require sheet.shows(dots, allowed, played), not has_bit(dots[track], gap)
+
+  claim bitboards.is_blank_at(dots, x, y)
+
+  unfold sheet.shows(dots, allowed, played)
+  prove every direction in 0..4 {
+    sheet.point(bitboards.track_through(x, y, direction), bitboards.bit_through(x, y, direction))
+      == sheet.point(track, gap)
+  } by {
+    bitboards.tracks_cross(
+      bitboards.track_through(x, y, direction),
+      bitboards.bit_through(x, y, direction),
+      x,
+      y,
+    )
+  }
+}

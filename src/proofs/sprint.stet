@@ -153,3 +153,279 @@ proof fn lines_through_are_a_range(key: Key, dot: Crossing, length: LineLength) 
   prove (field -% (key -% reach)) <<% field_shift
     == ((Int(field) % 4096 + reach + 4096 - Int(id) % 4096) % 4096) << field_shift by bits
 }
+
+// Whether the rows have these moves. The second row isn't kept up while the first has them all.
+spec fn mirror(front: Row, back: Row, ids: [LineId]) -> Bool {
+  opaque
+
+  ids.size <= max_options and mirrors(front, ids, 0) and (ids.size <= 16 or mirrors(back, ids, 16))
+}
+
+spec fn mirrors(row: Row, ids: [LineId], from: Int) -> Bool {
+  every k in 0..16 {
+    if ids.get(from + k) is some(id) { stands_for(row[k], id) } else { row[k] == 0 }
+  }
+}
+
+proof fn first_rows(table: KeyTable, ids: [LineId], front: Row, back: Row) {
+  require has_every_key(table), 0 < ids.size <= max_options
+  require every k in 0..16 {
+    front[k] == if k < ids.size { table[Int(ids[k])] } else { 0 }
+  }
+
+  require every k in 0..16 {
+    back[k] == if 16 + k < ids.size { table[Int(ids[16 + k])] } else { 0 }
+  }
+
+  claim mirror(front, back, ids) and front[0] != 0
+}
+
+// No move is listed twice, so only one lane has the guess.
+proof fn right_guess(front: Row, back: Row, ids: [LineId], guess: Key, guessed: u32, passed: u32) {
+  require mirror(front, back, ids), has_no_repeats(ids), guess != 0, passed + 1 == guessed
+  require every k in 0..32 {
+    has_bit(guessed, k)
+      == if k < 16 { front[k] == guess } else { ids.size > 16 and back[k - 16] == guess }
+  }
+
+  claim passed.count_ones() < ids.size and ids[passed.count_ones()] == id_of(guess)
+
+  unfold mirror(front, back, ids)
+  spec lane = guessed.trailing_zeros()
+  prove lane < 32 and has_bit(guessed, lane) by bits
+  prove every k in 0..32 {
+    if has_bit(guessed, k) { k < ids.size and ids[k] == id_of(guess) }
+  }
+
+  prove every k in 0..32 { has_bit(guessed, k) == (k == lane) }
+  prove passed.count_ones() == lane by bits
+}
+
+proof fn selection_has_a_key(part: Selection) {
+  require part.is_distinct()
+  claim part.count() == 0 or any k in 0..16 { has_bit(part.lanes, k) and part.row[k] != 0 }
+
+  prove part.count() == 0
+    or (part.lanes.trailing_zeros() < 16
+      and has_bit(part.lanes, part.lanes.trailing_zeros())) by bits
+}
+
+// Whether the two selections are the listed moves that survive a turn.
+spec fn select_survivors(
+  kept: Selection,
+  later: Selection,
+  ids: [LineId],
+  played: LineId,
+  dot: Crossing,
+  sheet: Sheet,
+) -> Bool {
+  opaque
+
+  kept.is_distinct() and later.is_distinct() and every id: LineId {
+    (kept.has(id) or later.has(id)) == (ids.has(id) and survives(id, played, dot, sheet))
+      and not (kept.has(id) and later.has(id))
+  }
+}
+
+proof fn rows_select_survivors(
+  kept: Selection,
+  later: Selection,
+  ids: [LineId],
+  played: LineId,
+  dot: Crossing,
+  sheet: Sheet,
+) {
+  require mirror(kept.row, later.row, ids), has_no_repeats(ids)
+  require every id in ids { Int(id) % 64 + sheet.puzzle.line_length <= 64 }
+  require selects_survivors(kept, played, dot, sheet)
+  require if ids.size > 16 {
+    selects_survivors(later, played, dot, sheet)
+  } else {
+    later.lanes == 0
+  }
+
+  claim select_survivors(kept, later, ids, played, dot, sheet)
+    and kept.is_distinct()
+    and later.is_distinct()
+
+  unfold mirror(kept.row, later.row, ids)
+  prove every k in 0..16 {
+    has_bit(kept.lanes, k) == (k < ids.size and survives(ids[k], played, dot, sheet))
+  }
+
+  prove every k in 0..16 {
+    has_bit(later.lanes, k) == (16 + k < ids.size and survives(ids[16 + k], played, dot, sheet))
+  }
+
+  prove kept.is_distinct() and later.is_distinct()
+  prove every at, id in ids {
+    if survives(id, played, dot, sheet) { kept.has(id) or later.has(id) }
+  } by {
+    if at < 16 { prove has_bit(kept.lanes, at) } else { prove has_bit(later.lanes, at - 16) }
+  }
+}
+
+// Whether this listed move's dot and line are all that differ between two positions.
+spec fn is_turn(
+  sheet: Sheet,
+  id: LineId,
+  dot: Crossing,
+  dots: Words,
+  allowed: Words,
+  next_dots: Words,
+  next_allowed: Words,
+) -> Bool {
+  is_blank_at(dots, dot.x(), dot.y())
+    and adds_dot(dots, next_dots, dot.x(), dot.y())
+    and bars_clashes(allowed, next_allowed, id, sheet.clash_distance())
+}
+
+proof fn turn_changes_line(
+  sheet: Sheet,
+  id: LineId,
+  dot: Crossing,
+  dots: Words,
+  allowed: Words,
+  next_dots: Words,
+  next_allowed: Words,
+  other: LineId,
+) {
+  spec length = sheet.puzzle.line_length
+  spec (was_open, is_open_now) =
+    (is_open(dots, allowed, length, other), is_open(next_dots, next_allowed, length, other))
+
+  require is_turn(sheet, id, dot, dots, allowed, next_dots, next_allowed)
+
+  claim runs_through(other, length, dot.x(), dot.y())
+    or is_open_now == (was_open and survives(other, id, dot, sheet))
+
+  if Int(other) / 64 == track_through(dot.x(), dot.y(), Int(other) / 4096) {
+    bitboards.dot_changes_its_lines(
+      dots[Int(other) / 64],
+      Int(other) % 64,
+      length,
+      bit_through(dot.x(), dot.y(), Int(other) / 4096),
+    )
+  }
+}
+
+// The survivors and the opened lines make up the next list.
+proof fn next_list(
+  sheet: Sheet,
+  id: LineId,
+  dot: Crossing,
+  dots: Words,
+  allowed: Words,
+  next_dots: Words,
+  next_allowed: Words,
+  ids: [LineId],
+  kept: Selection,
+  later: Selection,
+  straight: Selection,
+  diagonal: Selection,
+) {
+  spec length = sheet.puzzle.line_length
+  spec next = kept.keys() + later.keys() + straight.keys() + diagonal.keys()
+
+  require is_turn(sheet, id, dot, dots, allowed, next_dots, next_allowed),
+    lists_open(ids, dots, allowed, length)
+  require select_survivors(kept, later, ids, id, dot, sheet)
+  require selects_opened(straight, 0, dot, next_dots, next_allowed, length)
+  require selects_opened(diagonal, 2, dot, next_dots, next_allowed, length)
+
+  claim not next.has(0) and lists_open(ids_of(next), next_dots, next_allowed, length)
+  claim straight.is_distinct() and diagonal.is_distinct()
+
+  unfold select_survivors(kept, later, ids, id, dot, sheet)
+  unfold selects_opened(straight, 0, dot, next_dots, next_allowed, length)
+  unfold selects_opened(diagonal, 2, dot, next_dots, next_allowed, length)
+  prove every other: LineId {
+    is_open(next_dots, next_allowed, length, other)
+      == (kept.has(other) or later.has(other) or straight.has(other) or diagonal.has(other))
+  } by {
+    turn_changes_line(sheet, id, dot, dots, allowed, next_dots, next_allowed, other)
+  }
+
+  join_selections(kept, later, straight, diagonal)
+}
+
+proof fn join_selections(a: Selection, b: Selection, c: Selection, d: Selection) {
+  spec joined = a.keys() + b.keys() + c.keys() + d.keys()
+
+  require a.is_distinct(), b.is_distinct(), c.is_distinct(), d.is_distinct()
+  require every id: LineId {
+    Int(a.has(id)) + Int(b.has(id)) + Int(c.has(id)) + Int(d.has(id)) <= 1
+  }
+
+  claim not joined.has(0) and has_no_repeats(ids_of(joined))
+  claim every id: LineId {
+    ids_of(joined).has(id) == (a.has(id) or b.has(id) or c.has(id) or d.has(id))
+  }
+
+  rows.keys_list_selection(a)
+  rows.keys_list_selection(b)
+  rows.keys_list_selection(c)
+  rows.keys_list_selection(d)
+  spec (a_ids, b_ids, c_ids, d_ids) =
+    (ids_of(a.keys()), ids_of(b.keys()), ids_of(c.keys()), ids_of(d.keys()))
+  prove ids_of(joined) == a_ids + b_ids + c_ids + d_ids
+  bitboards.join_without_repeats(a_ids, b_ids)
+  bitboards.join_without_repeats(a_ids + b_ids, c_ids)
+  bitboards.join_without_repeats(a_ids + b_ids + c_ids, d_ids)
+}
+
+proof fn rows_mirror_keys(front: Row, back: Row, next: [Key]) {
+  require next.size <= max_options, not next.has(0)
+  require rows.holds(front, next, 0), next.size <= 16 or rows.holds(back, next, 16)
+  claim mirror(front, back, ids_of(next))
+}
+
+// What it takes to play a listed move.
+proof fn listed_move(
+  sheet: Sheet,
+  dots: Words,
+  allowed: Words,
+  played: [Move],
+  ids: [LineId],
+  id: LineId,
+) {
+  spec (length, gap) = (sheet.puzzle.line_length, first_gap(dots, id))
+
+  require sheet.shows(dots, allowed, played), lists_open(ids, dots, allowed, length), ids.has(id)
+
+  claim every listed in ids { Int(listed) % 64 + length <= 64 }
+  claim has_line(allowed, id)
+    and Int(id) % 64 + length <= 64
+    and bitboards.is_only_gap(dots[Int(id) / 64], Int(id) % 64, length, gap)
+  claim gap < 64 and is_blank_at(dots, x_at(Int(id) / 64, gap), y_at(Int(id) / 64, gap))
+
+  sheets.allowed_lines_fit(sheet, dots, allowed, played)
+  bitboards.first_gap(dots[Int(id) / 64], Int(id) % 64, length)
+  sheets.gap_is_blank(sheet, dots, allowed, played, Int(id) / 64, gap)
+}
+
+proof fn removing_undoes_adding(dots: Words, added: Words, removed: Words, dot: Crossing) {
+  require dot.is_at(dot.x(), dot.y()),
+    is_blank_at(dots, dot.x(), dot.y()),
+    adds_dot(dots, added, dot.x(), dot.y())
+  require every track in 0..track_count {
+    removed[track]
+      == if track == dot.track(track / 64) {
+        without_dot(added[track], dot.first_bit(track / 64))
+      } else {
+        added[track]
+      }
+  }
+
+  claim removed == dots
+
+  prove every track in 0..track_count { removed[track] == dots[track] } by {
+    bit_comes_off(dots[track], dot.first_bit(track / 64))
+  }
+}
+
+proof fn bit_comes_off(word: u64, first: Bit) {
+  claim if first + reach < 64 and not has_bit(word, first + reach) {
+    without_dot(with_bit(word, first + reach), first) == word
+  }
+}

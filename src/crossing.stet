@@ -11,6 +11,8 @@ import ./puzzle { paper_side }
 
 pub const reach = 4
 
+pub type DirectionNumber = Int where 0 <= it < 4
+
 pub type Crossing { fields: u64 }
 
 // Returns none for a point that's too near the top or the left edge, or is on the shorter part of
@@ -22,18 +24,20 @@ pub inline fn Crossing.at(track: Int, bit: Int) -> Crossing? {
 }
 
 // The low 12 bits of `first_line`, with others above them.
-pub inline fn Crossing.field(self, direction: Int) -> u16 { u16.wrap(@fields >> (16 * direction)) }
+pub inline fn Crossing.field(self, direction: DirectionNumber) -> u16 {
+  u16.wrap(@fields >> (16 * direction))
+}
 
-pub inline fn Crossing.first_line(self, direction: Int) -> Int {
+pub inline fn Crossing.first_line(self, direction: DirectionNumber) -> Int {
   4096 * direction + Int((@fields >> (16 * direction)) & 4095)
 }
 
-pub inline fn Crossing.track(self, direction: Int) -> Int {
+pub inline fn Crossing.track(self, direction: DirectionNumber) -> Int {
   64 * direction + Int((@fields >> (16 * direction + 6)) & 63)
 }
 
 // Only a column's bits count y, so the other three tracks share a number.
-pub inline fn Crossing.first_bit(self, direction: Int) -> Int {
+pub inline fn Crossing.first_bit(self, direction: DirectionNumber) -> Int {
   Int((if direction == 1 { @fields >> 16 } else { @fields }) & 63)
 }
 

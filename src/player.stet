@@ -2,8 +2,10 @@
 import random { Rng }
 import ./board { Board }
 import ./draws { Draws }
-import ./playout { Playout, Turn }
+import ./game
+import ./playout as playouts { Playout, Turn }
 import ./policy { Policy }
+import ./sheet { Sheet }
 import ./sprint { Sprinter, max_options }
 
 // A sprint costs more than it saves unless it plays about this many turns.
@@ -17,17 +19,36 @@ pub type Player {
   draws: Draws,
   running_totals: List<F64>,
 }
+  claim @opening.played.is_empty() and identical(@board.sheet, @opening.sheet)
+  claim if @sprinter is some(sprinter) { identical(sprinter.sheet, @opening.sheet) }
+
+// Whether the game is legal, and goes on until no line that fits on the paper is open.
+spec fn is_played_out(playout: Playout, laid: Sheet) -> Bool {
+  game.is_legal(laid.puzzle, playout.played) and laid.lists([], playout.played)
+}
 
 pub fn Player.new(take opening: Board, rng: Rng) -> Player {
+  proved require opening.played.is_empty()
+  claim identical(result.opening, opening)
+
   sprinter = Sprinter(opening)
   Player { board: opening, opening, sprinter, draws: Draws(rng), running_totals: [] }
 }
 
 // Plays until no move remains, and overwrites `playout` with that game.
 pub fn Player.play(edit self, policy: Policy, edit playout: Playout) {
+  claim identical(@opening, old @opening)
+
+  // At every turn, the moves to choose from are those from scratch, whichever updater listed them.
+  claim playout.is_true_to(@opening.sheet) and is_played_out(playout, @opening.sheet)
+
   playout.length = 0
+  playout.played = proof_only([])
   var is_at_opening = true, pause = 1
   loop {
+    invariant identical(@opening, old @opening) and playout.is_true_to(@opening.sheet)
+    invariant playout.played == if is_at_opening { @opening.played } else { @board.played }
+
     sprint_start = playout.length
     left = @sprint(is_at_opening, policy, edit playout)
     if left is some(0) { return }
@@ -38,6 +59,10 @@ pub fn Player.play(edit self, policy: Policy, edit playout: Playout) {
     is_short = left is not none and playout.length - sprint_start < short_sprint
     if not is_short { pause = 1 }
     for _ in 0..pause {
+      invariant identical(@opening, old @opening)
+        and playout.is_true_to(@opening.sheet)
+        and playout.played == @board.played
+
       if @board.moves.is_empty() { return }
       @play_turn(policy, edit playout)
     }
@@ -54,17 +79,41 @@ inline fn Player.sprint(
   policy: Policy,
   edit playout: Playout,
 ) -> Size? {
+  proved require playout.is_true_to(@opening.sheet)
+  proved require playout.played == if is_at_opening { @opening.played } else { @board.played }
+  claim identical(@opening, old @opening) and playout.is_true_to(@opening.sheet)
+  claim match result {
+    none => playout.played == old playout.played and @board.played == old @board.played
+    some(0) => is_played_out(playout, @opening.sheet)
+    some(_) => playout.played == @board.played
+  }
+
   position = if is_at_opening { @opening } else { @board }
   var count = position.moves.size
   if not 0 < count <= max_options { return none }
   edit sprinter = try @sprinter
   sprinter.start_from(position)
   playout.begin_turn(position.moves)
+  proof playouts.same_game_is_true(@opening.sheet, old playout, playout)
 
   loop {
+    invariant identical(@opening, old @opening)
+      and identical(sprinter.sheet, @opening.sheet)
+      and identical(@board, old @board)
+    invariant playout.length <= playout.turns.size
+      and sprinter.is_up_to_date(
+        playout.options,
+        playout.turns[..playout.length],
+        playout.played,
+        count,
+      )
+
+    spec before = playout
     @draws.top_up()
     (length, start) = (playout.length, playout.work())
     playout.make_room(start + max_options)
+    proof playouts.same_game_is_true(@opening.sheet, before, playout)
+    prove playout.options[start..start + count] == before.options[start..start + count]
     most = min(@draws.ready_count(), playout.turns.size - length)
     earlier: ProofOnly<List<Turn>> = proof_only(playout.turns[..length])
     edit turns = playout.turns[length..length + most]
@@ -78,7 +127,9 @@ inline fn Player.sprint(
       earlier,
       edit playout.played,
     )
+    spec recorded = earlier + turns[..played]
     playout.length += played
+    prove playout.turns[..playout.length] == recorded
     @draws.skip(played)
     count = left
     if count == 0 { return 0 }
@@ -89,16 +140,33 @@ inline fn Player.sprint(
     sprinter.dots,
     sprinter.allowed,
     playout.options[playout.work()..][..count],
-    proof_only([]),
+    playout.played,
   )
   count
 }
 
 // The plain loop's turn, which works in any position.
 simd fn Player.play_turn(edit self, policy: Policy, edit playout: Playout) {
+  proved require playout.is_true_to(@opening.sheet) and playout.played == @board.played
+  claim identical(@opening, old @opening)
+  claim playout.is_true_to(@opening.sheet) and playout.played == @board.played
+
   option_count = @board.moves.size
   @running_totals.grow_to(option_count, 0.0)
   chosen = policy.choose(@board.moves, @draws.next(), edit @running_totals)
   playout.begin_turn(@board.moves)
+  proof playouts.same_game_is_true(@opening.sheet, old playout, playout)
+
+  spec earlier = playout.turns[..playout.length]
   playout.end_turn(option_count, chosen, kept: @board.play(@board.moves[chosen]))
+  proof playouts.one_more_turn(
+    @opening.sheet,
+    playout.options,
+    earlier,
+    playout.played,
+    playout.turns[earlier.size],
+    @board.played,
+  )
+  prove playout.turns[..playout.length] == earlier + [playout.turns[earlier.size]]
+  playout.played = @board.played
 }

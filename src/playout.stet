@@ -26,6 +26,10 @@ pub data Playout {
   played: ProofOnly<List<Move>> = proof_only([]),  // The game, as the plain rules have it.
 }
 
+pub spec fn Playout.is_true_to(self, sheet: Sheet) -> Bool {
+  @length <= @turns.size and records(sheet, @options, @turns[..@length], @played)
+}
+
 // Whether each turn's options are the list from scratch, and the one that was chosen was played.
 pub spec fn records(sheet: Sheet, options: [LineId], turns: [Turn], played: [Move]) -> Bool {
   opaque
@@ -38,6 +42,18 @@ pub spec fn records(sheet: Sheet, options: [LineId], turns: [Turn], played: [Mov
       and sheet.lists(options[start..turn.end], played[..number])
       and played[number].line == sheet.line(options[start + turn.chosen])
   }
+}
+
+// Whether this has the same game, and differs only in the space after it.
+pub spec fn Playout.has_game_of(self, other: Playout) -> Bool {
+  @length == other.length
+    and @played == other.played
+    and other.turns.is_prefix_of(@turns)
+    and other.options.size <= @options.size
+    and @length <= other.turns.size
+    and every at in 0..min(end_of(other.turns[..@length]), other.options.size) {
+      @options[at] == other.options[at]
+    }
 }
 
 pub spec fn end_of(turns: [Turn]) -> Int {
@@ -56,9 +72,19 @@ pub fn Playout.options_at(self, turn: Size) -> [LineId] { @options[@start(turn).
 
 pub fn Playout.move_at(self, turn: Size) -> LineId { @options[@start(turn) + @turns[turn].chosen] }
 
-pub fn Playout.moves(self) -> List<LineId> { List.filled_by(@length, turn => @move_at(turn)) }
+pub fn Playout.moves(self) -> List<LineId> {
+  claim result.size == @length <= @turns.size
+  claim every turn, id in result { id == @options[end_of(@turns[..turn]) + @turns[turn].chosen] }
+
+  List.filled_by(@length, turn => @move_at(turn))
+}
 
 pub inline fn Playout.begin_turn(edit self, options: [LineId]) {
+  proved require @length <= @turns.size
+  claim @has_game_of(old self) and @length < @turns.size
+  claim @work() + options.size <= @options.size
+    and @options[@work()..@work() + options.size] == options
+
   start = @work()
   @make_room(start + options.size)
   @options[start..start + options.size].copy_from(options)
@@ -71,6 +97,10 @@ pub inline fn Playout.end_turn(edit self, option_count: Size, chosen: Size, kept
 
 // Makes room for one more turn, and for options up to `end`.
 pub inline fn Playout.make_room(edit self, end: Size) {
+  proved require @length <= @turns.size
+  claim @has_game_of(old self) and @length < @turns.size
+  claim (old @options).is_prefix_of(@options)
+
   if @turns.size == @length { @turns.grow_by(turns_to_add, Turn {}) }
   if @options.size < end + spare_options { @options.grow_to(end + options_to_add, 0) }
 }

@@ -33,6 +33,8 @@ pub type Search {
 }
 
 pub fn Search.new(opening: Board, levels: LevelCount, iterations: Iterations, rng: Rng) -> Search {
+  proved require opening.played.is_empty()
+
   Search {
     iterations,
     player: Player(opening, rng),

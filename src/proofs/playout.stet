@@ -37,3 +37,16 @@ pub proof fn one_more_turn(
     (turns + [turn])[..number] == turns[..number] and next_played[..number] == played[..number]
   }
 }
+
+pub proof fn same_game_is_true(sheet: Sheet, before: Playout, after: Playout) {
+  require before.is_true_to(sheet), after.has_game_of(before)
+  claim after.is_true_to(sheet) and after.turns[..after.length] == before.turns[..before.length]
+
+  later_options_are_free(
+    sheet,
+    before.options,
+    after.options,
+    before.turns[..before.length],
+    before.played,
+  )
+}

@@ -77,6 +77,11 @@ test "hunt refuses a puzzle that it can't play" with scenarios {
     write_file("dots", "oo\no*")
     expect run_command("hunt --start dots")
       == failure(2, "dots: line 2: draw a dot as o, and a gap as a period or a space")
+    write_file("dots", "...")
+    expect run_command("hunt --start dots") == failure(2, "dots: there are no starting dots")
+    write_file("dots", "o".repeat(65))
+    expect run_command("hunt --start dots")
+      == failure(2, "dots: the starting dots don't fit in 64 rows and 64 columns")
     expect run_command("hunt --start gone") == failure(2, `"gone": no such file or folder`)
     expect run_command("hunt --line 24")
       == failure(2, "the cross for lines of 24 is too large, so give a --start")

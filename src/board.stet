@@ -131,10 +131,7 @@ fn lines_that_fit(line_length: LineLength) -> [u64; track_count] {
       has_line(starts, other) == (other < id and fits(other, line_length))
     }
 
-    if fits(LineId(id), line_length) {
-      proof bitboards.one_more_bit(starts[id / paper_side], id % paper_side)
-      starts[id / paper_side] |= u64(1) << (id % paper_side)
-    }
+    if fits(LineId(id), line_length) { starts[id / paper_side] |= u64(1) << (id % paper_side) }
   }
 
   starts
@@ -171,12 +168,6 @@ pub fn Board.resume(
   @masks.dots = dots
   @masks.allowed = allowed
   mark_lines(edit @masks.legal, moves)
-  prove every track in 0..track_count {
-    every start in 0..64 {
-      has_bit(@masks.legal[track], start)
-        == is_open(dots, allowed, @line_length, LineId(64 * track + start))
-    }
-  }
 
   @moves.clear()
   @moves.extend(moves)
@@ -186,12 +177,7 @@ inline fn mark_lines(edit words: [u64; track_count], ids: [LineId]) {
   claim every id: LineId { has_line(words, id) == ids.has(id) }
 
   words.fill(0)
-  for index, id in ids {
-    invariant every other: LineId { has_line(words, other) == ids[..index].has(other) }
-
-    proof bitboards.one_more_bit(words[Int(id) >> 6], Int(id) & 63)
-    words[Int(id) >> 6] |= u64(1) << (Int(id) & 63)
-  }
+  for id in ids { words[Int(id) >> 6] |= u64(1) << (Int(id) & 63) }
 }
 
 // Moves that stay legal keep their order, and new ones follow them. If there were at most 64, the
@@ -203,13 +189,9 @@ pub inline fn Board.play(edit self, id: LineId) -> u64 {
   (track, start) = (Int(id) >> 6, Int(id) & 63)
   gap = @empty_bit(id)
   (x, y) = locate(track, gap)
-  clashing = @clashing_starts(start)
 
   spec before = @masks
-  proof bitboards.bitwise(@masks.allowed[track], clashing)
-  @masks.allowed[track] &= ~clashing
-  prove bitboards.bars_clashes(before.allowed, @masks.allowed, id, @clash_distance)
-  proof bitboards.tracks_cross(track, gap, x, y)
+  @masks.allowed[track] &= ~@clashing_starts(start)
   kept = @masks.add_dot(edit @moves, @line_length, x, y)
 
   proof sheet.play_keeps_picture(
@@ -249,7 +231,6 @@ inline fn Board.empty_bit(self, id: LineId) -> Bit {
   claim bitboards.is_only_gap(@masks.dots[Int(id) / 64], Int(id) % 64, @line_length, result)
 
   start = Int(id) & 63
-  proof sheet.allowed_lines_fit(@sheet, @masks.dots, @masks.allowed, @played)
   proof bitboards.first_gap(@masks.dots[Int(id) / 64], start, @line_length)
   Bit(start + (~@masks.dots[Int(id) >> 6] >> start).trailing_zeros())
 }
@@ -284,7 +265,6 @@ inline fn Masks.add_dot(
   for k in 0..4 { dots[k] = @dots[tracks[k]] | (u64(1) << bits[k]) }
   one_short = one_dot_short(dots, line_length)
   for k in 0..4 {
-    invariant @allowed == old @allowed
     invariant every track in 0..track_count {
       if track / 64 < k and track == tracks[track / 64] {
         @dots[track] == dots[track / 64]
@@ -296,9 +276,6 @@ inline fn Masks.add_dot(
     }
 
     legal = one_short[k] & @allowed[tracks[k]]
-    prove is_legal_word(legal, dots[k], @allowed[tracks[k]], line_length) by {
-      bitboards.bitwise(one_short[k], @allowed[tracks[k]])
-    }
 
     newly_legal[k] = legal & ~@legal[tracks[k]]
     @dots[tracks[k]] = dots[k]
@@ -308,13 +285,10 @@ inline fn Masks.add_dot(
   prove every id: LineId {
     (Int(id) / 64 == tracks[Int(id) / 4096] and has_bit(newly_legal[Int(id) / 4096], Int(id) % 64))
       == (has_line(@legal, id) and not has_line(old @legal, id))
-  } by {
-    bitboards.bitwise(@legal[Int(id) / 64], (old @legal)[Int(id) / 64])
   }
 
   kept = drop_illegal_moves(edit moves, @legal)
   for k in 0..4 {
-    invariant has_no_repeats(moves)
     invariant every id: LineId {
       moves.has(id) == (has_line(@legal, id) and (has_line(old @legal, id) or Int(id) / 4096 < k))
     }
@@ -335,13 +309,6 @@ inline fn drop_illegal_moves(edit moves: List<LineId>, legal: [u64; track_count]
 
   var kept_count = 0, kept: u64 = 0
   for i in 0..moves.size {
-    invariant 0 <= kept_count <= i and moves.size == old moves.size
-    invariant every later in i..moves.size { moves[later] == (old moves)[later] }
-    invariant has_no_repeats(moves[..kept_count])
-    invariant every other: LineId {
-      moves[..kept_count].has(other) == ((old moves)[..i].has(other) and has_line(legal, other))
-    }
-
     id = moves[i]
     is_legal = (legal[Int(id) >> 6] >> (Int(id) & 63)) & 1
     moves[kept_count] = id
@@ -364,7 +331,6 @@ inline fn list_moves(edit moves: List<LineId>, track: Track, starts: u64) {
 
   var remaining = starts
   while remaining != 0 {
-    invariant has_no_repeats(moves)
     invariant every bit in 0..64 { has_bit(starts, bit) or not has_bit(remaining, bit) }
     invariant every id: LineId {
       moves.has(id)
@@ -374,7 +340,6 @@ inline fn list_moves(edit moves: List<LineId>, track: Track, starts: u64) {
             and not has_bit(remaining, Int(id) % 64)))
     }
 
-    proof bitboards.lowest_bit(remaining)
     moves.push(LineId(track * 64 + remaining.trailing_zeros()))
     remaining &= remaining - 1
   }

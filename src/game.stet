@@ -167,6 +167,7 @@ pub fn Game.refusal(self, move: Move) -> Refusal? {
     if @reserved.has((move.line.point(step), move.line.direction)) { return :clash }
   }
 
+  // Two lines that shared a segment would both have reserved the point where it starts.
   prove every earlier in @moves { are_apart(@puzzle, earlier.line, move.line) } by {
     clash_means_reserved(@puzzle, earlier.line, move.line)
   }
@@ -229,8 +230,6 @@ fn Game.move_on(self, line: Line) -> Move? {
   }
 
   for step in 0..@puzzle.line_length {
-    invariant every passed in 0..step { @dots.has(line.point(passed)) }
-
     move = Move { dot: line.point(step), line }
     if not @dots.has(move.dot) {
       return if @refusal(move) is none { move } else { none }

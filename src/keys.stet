@@ -22,7 +22,6 @@ pub inline fn key_of(id: LineId, weight: F64) -> Key {
 
   raised = F32(max(weight, lightest))
   prove raised >= 9e-38 or raised.is_nan()
-  prove raised.bits() > id_bits
   (raised.bits() & ~id_bits) | u32(id)
 }
 

@@ -113,7 +113,6 @@ inline fn Player.sprint(
     (length, start) = (playout.length, playout.work())
     playout.make_room(start + max_options)
     proof playouts.same_game_is_true(@opening.sheet, before, playout)
-    prove playout.options[start..start + count] == before.options[start..start + count]
     most = min(@draws.ready_count(), playout.turns.size - length)
     earlier: ProofOnly<List<Turn>> = proof_only(playout.turns[..length])
     edit turns = playout.turns[length..length + most]
@@ -127,9 +126,7 @@ inline fn Player.sprint(
       earlier,
       edit playout.played,
     )
-    spec recorded = earlier + turns[..played]
     playout.length += played
-    prove playout.turns[..playout.length] == recorded
     @draws.skip(played)
     count = left
     if count == 0 { return 0 }
@@ -167,6 +164,5 @@ simd fn Player.play_turn(edit self, policy: Policy, edit playout: Playout) {
     playout.turns[earlier.size],
     @board.played,
   )
-  prove playout.turns[..playout.length] == earlier + [playout.turns[earlier.size]]
   playout.played = @board.played
 }

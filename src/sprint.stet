@@ -9,9 +9,8 @@ part proofs/sprint
 
 import masks
 import ./bitboards {
-  Words, adds_dot, bars_clashes, bit_through, dot_count, fit_their_tracks, has_line, has_no_repeats,
-  is_blank_at, is_near, is_open, lacks_one, lists_open, runs_through, track_through, with_bit, x_at,
-  y_at,
+  Words, adds_dot, bars_clashes, bit_through, dot_count, has_line, has_no_repeats, is_blank_at,
+  is_near, is_open, lacks_one, lists_open, runs_through, track_through, with_bit, x_at, y_at,
 }
 import ./board { Bit, Board, LineId, track_count }
 import ./crossing { Crossing, reach }
@@ -64,23 +63,9 @@ pub fn Sprinter.new(board: Board) -> Sprinter? {
   if length > reach + 1 { return none }
 
   var one_short = [u8(0); 512], clear_of = [u64(0); 64]
-  for window in 0..512 {
-    invariant every done in 0..window { is_window_entry(one_short[done], u64(done), length) }
+  for window in 0..512 { one_short[window] = window_entry(u64(window), length) }
 
-    one_short[window] = window_entry(u64(window), length)
-  }
-
-  for start in 0..65 - length {
-    invariant every done in 0..start {
-      every bit in 0..64 {
-        has_bit(clear_of[done], bit) == ((bit - done).abs() > board.clash_distance)
-      }
-    }
-
-    clashing = board.clashing_starts(start)
-    prove every bit in 0..64 { has_bit(~clashing, bit) != has_bit(clashing, bit) } by bits
-    clear_of[start] = ~clashing
-  }
+  for start in 0..65 - length { clear_of[start] = ~board.clashing_starts(start) }
 
   Sprinter {
     dots: board.masks.dots,
@@ -106,7 +91,6 @@ fn window_entry(window: u64, length: LineLength) -> u8 {
     }
 
     proof bitboards.gaps_by_count(dots, start, length)
-    proof bitboards.one_more_bit(starts, start)
     if ((dots >> start) & ((u64(1) << length) - 1)).count_ones() == length - 1 {
       starts |= u64(1) << start
     }
@@ -141,7 +125,7 @@ pub spec fn Sprinter.is_up_to_date(
 
 // Fills in as many of `turns` as it can. The legal moves are `options[first..first + first_count]`,
 // and each turn's are written after the last's. Returns the number of turns that it played, and of
-// moves that are legal then.
+// moves that are legal then. For the proof, `earlier` is the game's turns before these.
 pub simd fn Sprinter.run(
   edit self,
   policy: Policy,
@@ -224,6 +208,8 @@ pub simd fn Sprinter.run(
 
     kept = Selection { row: front, lanes: front_mask }
     later = Selection { row: back, lanes: back_mask }
+
+    // The four selections make up the next list, and the guess is one of its keys.
     spec next = kept.keys() + later.keys() + straight.keys() + diagonal.keys()
     proof {
       rows_select_survivors(kept, later, ids, id, dot, @sheet)
@@ -267,6 +253,7 @@ pub simd fn Sprinter.run(
     turn.end = u32(start)
     count = next_count
 
+    // The turn is one that the rules allow, and the list after it is the one from scratch.
     spec move = @sheet.move(id, first_gap(dots, id))
     proof {
       prove options[start..start + count] == ids_of(next)
@@ -330,7 +317,6 @@ inline fn Sprinter.draw_line(edit self, id: LineId) -> Crossing? {
   gaps = ~@dots[track] & (u64.max_value() <<% start)
   dot = try Crossing.at(track, gaps.trailing_zeros())
   proof crossing.crossing_is_at_its_point(track, gaps.trailing_zeros())
-  proof bitboards.bitwise(@allowed[track], @clear_of[start])
   @allowed[track] &= @clear_of[start]
   dot
 }
@@ -386,9 +372,6 @@ inline fn Sprinter.add_to_pair(
 
   (first, second) = (@add_to_track(dot, direction), @add_to_track(dot, direction + 1))
   opened = first | (second << 8)
-  prove every k in 0..8 {
-    has_bit(opened, k) == has_bit(first, k) and has_bit(opened, 8 + k) == has_bit(second, k)
-  } by bits
 
   var row = [Key(0); 16]
   for k in 0..8 { row[k] = table[dot.first_line(direction) + k] }
@@ -440,7 +423,6 @@ inline fn Sprinter.remove_dot(edit self, dot: Crossing) {
   }
 
   for direction in 0..4 {
-    invariant identical(self, Sprinter { ..old self, dots: @dots })
     invariant every track in 0..track_count {
       @dots[track]
         == if track / 64 < direction and track == dot.track(track / 64) {

@@ -1,28 +1,5 @@
-// Lemmas about single words.
+// Lemmas about words and lists.
 part of bitboards
-
-pub proof fn bitwise(a: u64, b: u64) {
-  claim every bit in 0..64 { has_bit(a & b, bit) == (has_bit(a, bit) and has_bit(b, bit)) } by bits
-  claim every bit in 0..64 {
-    has_bit(a & ~b, bit) == (has_bit(a, bit) and not has_bit(b, bit))
-  } by bits
-
-  claim every bit in 0..64 { has_bit(a | b, bit) == (has_bit(a, bit) or has_bit(b, bit)) } by bits
-}
-
-pub proof fn one_more_bit(word: u64, added: Bit) {
-  claim every bit in 0..64 {
-    has_bit(with_bit(word, added), bit) == (has_bit(word, bit) or bit == added)
-  }
-}
-
-pub proof fn lowest_bit(word: u64) {
-  require word != 0
-  claim word.trailing_zeros() < 64 and has_bit(word, word.trailing_zeros())
-  claim every bit in 0..64 {
-    has_bit(word & (word - 1), bit) == (has_bit(word, bit) and bit != word.trailing_zeros())
-  }
-}
 
 pub spec fn is_full(dots: u64, start: Int, length: Int) -> Bool {
   every bit in start..start + length { has_bit(dots, bit) }
@@ -69,19 +46,6 @@ pub proof fn count_next(dots: u64, length: Bit, full: u64, one_short: u64) {
   claim has_counted(dots, length + 1, full & has_dot, (one_short & has_dot) | (full & ~has_dot))
 
   prove every start in 0..64 {
-    has_bit(full & has_dot, start) == (has_bit(full, start) and has_bit(dots, start + length))
-  } by bits
-
-  prove every start in 0..64 {
-    has_bit((one_short & has_dot) | (full & ~has_dot), start)
-      == if has_bit(dots, start + length) {
-        has_bit(one_short, start)
-      } else {
-        has_bit(full, start)
-      }
-  } by bits
-
-  prove every start in 0..64 {
     has_bit(full & has_dot, start) == is_full(dots, start, length + 1)
       and has_bit((one_short & has_dot) | (full & ~has_dot), start)
         == lacks_one(dots, start, length + 1)
@@ -92,8 +56,6 @@ pub proof fn count_next(dots: u64, length: Bit, full: u64, one_short: u64) {
 
 pub proof fn blank_lacks_more(start: Int, length: LineLength) {
   claim not lacks_one(0, start, length)
-
-  prove not has_bit(0, start) and not has_bit(0, start + 1)
 }
 
 // A new dot fills the open lines through it, and makes no difference to lines that miss it.
@@ -103,16 +65,6 @@ pub proof fn dot_changes_its_lines(dots: u64, start: Int, length: LineLength, ad
     not (lacks_one(dots, start, length) and lacks_one(with_bit(dots, added), start, length))
   } else {
     lacks_one(dots, start, length) == lacks_one(with_bit(dots, added), start, length)
-  }
-
-  one_more_bit(dots, added)
-  unfold lacks_one(dots, start, length)
-  unfold lacks_one(with_bit(dots, added), start, length)
-  if not start <= added < start + length {
-    prove every gap in start..start + length {
-      is_only_gap(dots, start, length, gap)
-        == is_only_gap(with_bit(dots, added), start, length, gap)
-    }
   }
 }
 

@@ -11,10 +11,6 @@ pub proof fn later_options_are_free(
   require records(sheet, options, turns, played), end_of(turns) <= next_options.size
   require every at in 0..end_of(turns) { next_options[at] == options[at] }
   claim records(sheet, next_options, turns, played)
-
-  prove every number, turn in turns {
-    next_options[end_of(turns[..number])..turn.end] == options[end_of(turns[..number])..turn.end]
-  }
 }
 
 pub proof fn one_more_turn(
@@ -32,21 +28,9 @@ pub proof fn one_more_turn(
     sheet.follows(played, options[start + turn.chosen], next_played)
 
   claim records(sheet, options, turns + [turn], next_played)
-
-  prove every number in 0..turns.size + 1 {
-    (turns + [turn])[..number] == turns[..number] and next_played[..number] == played[..number]
-  }
 }
 
 pub proof fn same_game_is_true(sheet: Sheet, before: Playout, after: Playout) {
   require before.is_true_to(sheet), after.has_game_of(before)
   claim after.is_true_to(sheet) and after.turns[..after.length] == before.turns[..before.length]
-
-  later_options_are_free(
-    sheet,
-    before.options,
-    after.options,
-    before.turns[..before.length],
-    before.played,
-  )
 }

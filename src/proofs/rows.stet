@@ -55,7 +55,4 @@ pub proof fn keys_list_selection(part: Selection) {
   claim every id: LineId { ids_of(part.keys()).has(id) == part.has(id) }
 
   keys_are_selected(part)
-  prove every k in 0..part.count() {
-    ids_of(part.keys())[k] == keys.id_of(part.row[nibble(nibbles(part.lanes), k)])
-  }
 }

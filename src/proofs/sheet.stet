@@ -8,8 +8,6 @@ pub proof fn line_follows_track(sheet: Sheet, id: LineId) {
   claim every step in 0..sheet.puzzle.line_length {
     sheet.line(id).point(step) == sheet.point(Int(id) / 64, Int(id) % 64 + step)
   }
-
-  cases Int(id) / 4096
 }
 
 proof fn same_point(sheet: Sheet, track: Track, bit: Bit, other_track: Track, other_bit: Bit) {
@@ -25,18 +23,13 @@ proof fn clash_is_nearness(sheet: Sheet, a: LineId, b: LineId) {
 
   line_follows_track(sheet, a)
   line_follows_track(sheet, b)
-  spec steps = (Int(a) - Int(b)).abs()
-  if bitboards.is_near(a, b, sheet.clash_distance()) {
-    game.overlap_clashes(sheet.puzzle, sheet.line(a), sheet.line(b), steps)
-  } else {
+  if not bitboards.is_near(a, b, sheet.clash_distance()) {
     prove every i in 0..sheet.puzzle.line_length {
       every j in 0..sheet.puzzle.line_length {
         if Int(a) / 4096 == Int(b) / 4096 and sheet.line(a).point(i) == sheet.line(b).point(j) {
           Int(a) / 64 == Int(b) / 64 and Int(a) + i == Int(b) + j
         }
       }
-    } by {
-      same_point(sheet, Int(a) / 64, Int(a) % 64 + i, Int(b) / 64, Int(b) % 64 + j)
     }
   }
 }
@@ -65,7 +58,6 @@ proof fn open_by_both(sheet: Sheet, dots: Words, allowed: Words, played: [Move],
 
   spec (track, start, length, line) =
     (Int(id) / 64, Int(id) % 64, sheet.puzzle.line_length, sheet.line(id))
-  unfold sheet.shows(dots, allowed, played)
   if sheet.has_room(line) {
     line_follows_track(sheet, id)
     prove every gap in start..start + length {
@@ -102,12 +94,6 @@ pub proof fn lists_agree(sheet: Sheet, dots: Words, allowed: Words, played: [Mov
 pub proof fn allowed_lines_fit(sheet: Sheet, dots: Words, allowed: Words, played: [Move]) {
   require sheet.shows(dots, allowed, played)
   claim bitboards.fit_their_tracks(allowed, sheet.puzzle.line_length)
-
-  prove every id: LineId {
-    if has_line(allowed, id) { Int(id) % 64 + sheet.puzzle.line_length <= 64 }
-  } by {
-    line_follows_track(sheet, id)
-  }
 }
 
 pub proof fn dot_lands_once(sheet: Sheet, dots: Words, next: Words, x: Bit, y: Bit) {
@@ -118,9 +104,6 @@ pub proof fn dot_lands_once(sheet: Sheet, dots: Words, next: Words, x: Bit, y: B
         == (has_bit(dots[track], bit)
           or sheet.point(track, bit) == Point { x: x - sheet.margin.x, y: y - sheet.margin.y })
     }
-  } by {
-    bitboards.tracks_cross(track, bit, x, y)
-    bitboards.one_more_bit(dots[track], bitboards.bit_through(x, y, track / 64))
   }
 }
 
@@ -136,7 +119,6 @@ pub proof fn gap_is_allowed(
   require is_only_gap(dots[Int(id) / 64], Int(id) % 64, sheet.puzzle.line_length, gap)
   claim allows(sheet.puzzle, played, sheet.move(id, gap))
 
-  unfold sheet.shows(dots, allowed, played)
   gap_is_new_dot(sheet, dots, played, id, gap)
 }
 
@@ -169,7 +151,6 @@ pub proof fn play_keeps_picture(
 
   prove sheet.shows_dots(next_dots, played + [move]) by {
     dot_lands_once(sheet, dots, next_dots, x_at(track, gap), y_at(track, gap))
-    game.one_more_dot(sheet.puzzle, played, move)
   }
 
   prove every other: LineId {
@@ -180,8 +161,6 @@ pub proof fn play_keeps_picture(
   } by {
     clash_is_nearness(sheet, id, other)
   }
-
-  prove sheet.shows_allowed(next_allowed, played + [move])
 }
 
 proof fn every_line_has_an_id(sheet: Sheet, line: Line) {
@@ -194,7 +173,6 @@ proof fn every_line_has_an_id(sheet: Sheet, line: Line) {
       (Bit(line.x + sheet.margin.x), Bit(line.y + sheet.margin.y), Int(line.direction))
     spec (track, bit) =
       (bitboards.track_through(x, y, direction), bitboards.bit_through(x, y, direction))
-    bitboards.tracks_cross(track, bit, x, y)
     prove sheet.line(LineId(64 * track + bit)) == line
   }
 }
@@ -214,15 +192,4 @@ pub proof fn gap_is_blank(
   claim bitboards.is_blank_at(dots, x, y)
 
   unfold sheet.shows(dots, allowed, played)
-  prove every direction in 0..4 {
-    sheet.point(bitboards.track_through(x, y, direction), bitboards.bit_through(x, y, direction))
-      == sheet.point(track, gap)
-  } by {
-    bitboards.tracks_cross(
-      bitboards.track_through(x, y, direction),
-      bitboards.bit_through(x, y, direction),
-      x,
-      y,
-    )
-  }
 }

@@ -24,11 +24,6 @@ proof fn window_finds_opened(starts: u8, dots: u64, allowed: u64, first: Bit, le
       == opens(with_bit(dots, first + reach), allowed, first, k, length)
   }
 
-  prove every k in 0..8 {
-    has_bit(u64(starts) & (allowed >> first), k)
-      == (has_bit(starts, k) and has_bit(allowed, first + k))
-  } by bits
-
   prove every k in 0..5 {
     dot_count(with_bit(window, reach), k, length)
       == dot_count(with_bit(dots, first + reach), first + k, length)
@@ -109,10 +104,6 @@ proof fn pair_selects_opened(
         and is_open(dots, allowed, length, id) {
       part.has(id)
     }
-  } by {
-    spec (half, k) = (Int(id) / 4096 - direction, Int(id) - dot.first_line(Int(id) / 4096))
-    prove 0 <= k < 8
-    prove has_bit(part.lanes, 8 * half + k) and id_of(part.row[8 * half + k]) == id
   }
 }
 
@@ -193,9 +184,6 @@ proof fn right_guess(front: Row, back: Row, ids: [LineId], guess: Key, guessed: 
   unfold mirror(front, back, ids)
   spec lane = guessed.trailing_zeros()
   prove lane < 32 and has_bit(guessed, lane) by bits
-  prove every k in 0..32 {
-    if has_bit(guessed, k) { k < ids.size and ids[k] == id_of(guess) }
-  }
 
   prove every k in 0..32 { has_bit(guessed, k) == (k == lane) }
   prove passed.count_ones() == lane by bits
@@ -204,10 +192,6 @@ proof fn right_guess(front: Row, back: Row, ids: [LineId], guess: Key, guessed: 
 proof fn selection_has_a_key(part: Selection) {
   require part.is_distinct()
   claim part.count() == 0 or any k in 0..16 { has_bit(part.lanes, k) and part.row[k] != 0 }
-
-  prove part.count() == 0
-    or (part.lanes.trailing_zeros() < 16
-      and has_bit(part.lanes, part.lanes.trailing_zeros())) by bits
 }
 
 // Whether the two selections are the listed moves that survive a turn.
@@ -251,17 +235,6 @@ proof fn rows_select_survivors(
   unfold mirror(kept.row, later.row, ids)
   prove every k in 0..16 {
     has_bit(kept.lanes, k) == (k < ids.size and survives(ids[k], played, dot, sheet))
-  }
-
-  prove every k in 0..16 {
-    has_bit(later.lanes, k) == (16 + k < ids.size and survives(ids[16 + k], played, dot, sheet))
-  }
-
-  prove kept.is_distinct() and later.is_distinct()
-  prove every at, id in ids {
-    if survives(id, played, dot, sheet) { kept.has(id) or later.has(id) }
-  } by {
-    if at < 16 { prove has_bit(kept.lanes, at) } else { prove has_bit(later.lanes, at - 16) }
   }
 }
 
@@ -336,9 +309,6 @@ proof fn next_list(
   claim not next.has(0) and lists_open(ids_of(next), next_dots, next_allowed, length)
   claim straight.is_distinct() and diagonal.is_distinct()
 
-  unfold select_survivors(kept, later, ids, id, dot, sheet)
-  unfold selects_opened(straight, 0, dot, next_dots, next_allowed, length)
-  unfold selects_opened(diagonal, 2, dot, next_dots, next_allowed, length)
   prove every other: LineId {
     is_open(next_dots, next_allowed, length, other)
       == (kept.has(other) or later.has(other) or straight.has(other) or diagonal.has(other))

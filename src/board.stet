@@ -71,6 +71,7 @@ spec fn lists_bits(ids: [LineId], words: [u64; track_count]) -> Bool {
 
 pub fn Board.new(puzzle: Puzzle) -> Board {
   claim identical(result.sheet.puzzle, puzzle) and result.played.is_empty()
+  claim every dot in puzzle.start { result.sheet.has_point(dot) }
 
   line_length = puzzle.line_length
   margin = Margin {
@@ -94,6 +95,7 @@ pub fn Board.new(puzzle: Puzzle) -> Board {
   for dot in puzzle.start {
     invariant every track in 0..track_count { masks.is_current(track, line_length) }
     invariant lists_bits(moves, masks.legal) and masks.allowed == fitting
+    invariant every placed in puzzle.start { _rest.has(placed) or laid.has_point(placed) }
     invariant every track in 0..track_count {
       every bit in 0..64 {
         has_bit(masks.dots[track], bit)

@@ -72,3 +72,11 @@ test "restoring a board undoes its moves" {
   board.restore(start)
   expect board.masks == start.masks and board.moves == start.moves
 }
+
+type Side = Int where 1 <= it <= 64
+
+test "the starting dots are in the middle of the paper" (width: Side, height: Side) {
+  corners: List<Point> = [Point { x: 0, y: 0 }, Point { x: width - 1, y: height - 1 }]
+  margin = Board(Puzzle(corners, 5, true)).margin
+  expect margin.x == (64 - width) / 2 and margin.y == (64 - height) / 2
+}

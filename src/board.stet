@@ -111,7 +111,6 @@ pub fn Board.new(puzzle: Puzzle) -> Board {
 
   prove laid.shows_dots(masks.dots, [])
   prove every id: LineId { has_line(fitting, id) == laid.has_room(laid.line(id)) }
-  prove laid.shows(masks.dots, masks.allowed, [])
   proof sheet.lists_agree(laid, masks.dots, masks.allowed, [], moves)
   Board {
     line_length,
@@ -282,11 +281,6 @@ inline fn Masks.add_dot(
     newly_legal[k] = legal & ~@legal[tracks[k]]
     @dots[tracks[k]] = dots[k]
     @legal[tracks[k]] = legal
-  }
-
-  prove every id: LineId {
-    (Int(id) / 64 == tracks[Int(id) / 4096] and has_bit(newly_legal[Int(id) / 4096], Int(id) % 64))
-      == (has_line(@legal, id) and not has_line(old @legal, id))
   }
 
   kept = drop_illegal_moves(edit moves, @legal)

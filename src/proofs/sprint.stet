@@ -233,9 +233,6 @@ proof fn rows_select_survivors(
     and later.is_distinct()
 
   unfold mirror(kept.row, later.row, ids)
-  prove every k in 0..16 {
-    has_bit(kept.lanes, k) == (k < ids.size and survives(ids[k], played, dot, sheet))
-  }
 }
 
 // Whether this listed move's dot and line are all that differ between two positions.

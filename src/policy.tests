@@ -201,3 +201,17 @@ test "the games and weights are the plain version's, on any patch of dots" (
 
   check_against_plain(Puzzle(dots, line_length, lines_may_touch), seed, 4)
 }
+
+// A dot in the middle of this star opens 11 lines in each of three directions. The row below the
+// star gives the opening a choice of moves.
+test "the games and weights are the plain version's, when one move opens 33 others" {
+  var dots = List<Point>()
+  for at in -10..=10 {
+    if 1 <= at.abs() <= 5 { dots.extend([Point { x: at, y: 0 }, Point { x: at, y: 15 }]) }
+    if at != -5 and at != 0 and at != 6 {
+      dots.extend([Point { x: 0, y: at }, Point { x: at, y: at }, Point { x: at, y: -at }])
+    }
+  }
+
+  check_against_plain(Puzzle(dots, 11, true), 1, 3)
+}

@@ -1,4 +1,4 @@
-import random
+import random { Rng }
 import ./board { Board }
 import ./helpers { cross, drawn }
 import ./plain { PlainPlayer, PlainPlayout, PlainPolicy }
@@ -214,4 +214,57 @@ test "the games and weights are the plain version's, when one move opens 33 othe
   }
 
   check_against_plain(Puzzle(dots, 11, true), 1, 3)
+}
+
+// Returns a game that no puzzle need have. Each turn opens up to `most_opened` moves, plays one,
+// and keeps some of the others. `ids` has to have enough lines for that.
+fn invented_game(ids: [LineId], length: Size, most_opened: Int, edit rng: Rng) -> Playout {
+  var game = Playout {}, options = List<LineId>(), used = 0
+  keeping_chance = rng.float()
+  for _ in 0..length {
+    most = if rng.chance(0.3) { most_opened } else { 1 }
+    opened = rng.between(if options.is_empty() { 1 } else { 0 }, most)
+    options.extend(ids[used..used + opened])
+    used += opened
+
+    chosen = rng.below(options.size)
+    var survivors = List<LineId>(), kept: u64 = 0
+    for index, id in options {
+      if index != chosen and rng.chance(keeping_chance) and game.length + 1 < length {
+        survivors.push(id)
+        kept |= u64(1) << (index & 63)
+      }
+    }
+
+    game.begin_turn(options)
+    game.end_turn(options.size, chosen, kept)
+    options = survivors
+  }
+
+  game
+}
+
+// A dot is on at most 64 lines in each of four directions.
+type OpenedCount = Int where 1 <= it <= 256
+
+test "the weights are the plain version's, however many moves each turn opens and closes" (
+  most_opened: OpenedCount,
+  seed: Int,
+) {
+  var policy = Policy.uniform(), plain_policy = PlainPolicy {}, lesson = Lesson()
+  var rng = random.new(seed)
+
+  // No line starts at the end of its track.
+  ids = List.filled_by(line_count, id => LineId(id)).filter(id => id % 64 != 63)
+  for _ in 0..6 {
+    game = invented_game(ids[rng.below(100)..], rng.below(30), most_opened, edit rng)
+    lesson.study(game)
+    policy.adapt(edit lesson)
+    plain_policy.adapt(PlainPlayout {
+      moves: game.moves(),
+      options: List.filled_by(game.length, turn => copy game.options_at(turn)),
+    })
+  }
+
+  expect policy.all_weights() == plain_policy.weights
 }

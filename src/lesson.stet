@@ -132,13 +132,16 @@ inline fn Lesson.add_small_block(edit self, game: Playout, first: Size, carried:
   // Each entry's position in the move list. Those that aren't legal yet wait after its end.
   var positions = lane_order(), spans = [u8(0); 64], played: u64 = 0
 
-  // A move opens at most 20 others, so only the first turn can have over 32 to list.
-  lines[32..64].copy_from(game.options[at + 32..at + 64])
   for turn in game.turns[first..min(first + 8, game.length)] {
-    lines[count..count + 32].copy_from(game.options[at + kept_count..at + kept_count + 32])
-    option_count = turn.end - at
+    (option_count, first_new, listed_count) = (turn.end - at, at + kept_count, count)
     count += option_count - kept_count
     if not 0 <= count < 64 { return none }
+
+    // Copying a fixed number is quicker, and 32 covers what most turns open.
+    lines[listed_count..listed_count + 32].copy_from(game.options[first_new..first_new + 32])
+    if count > listed_count + 32 {
+      lines[listed_count..count].copy_from(game.options[first_new..turn.end])
+    }
 
     (size, chosen) = (u8(option_count), u8(turn.chosen))
     for k in 0..64 {

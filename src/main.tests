@@ -1,6 +1,7 @@
 // These tests run the real main on a simulated machine.
+import sim
 import server/scenarios { CommandResult, check_all_or_nothing, check_concurrent }
-import server/scenarios { read_file, run_command, write_file }
+import server/scenarios { read_file, run_command, start_command, write_file }
 
 // One move on a row of three dots, which leaves no other.
 const row_record = `{"length":1,"puzzle":{"line_length":4,"lines_may_touch":false,"start":[`
@@ -151,5 +152,20 @@ test "two hunts at once keep the longer game" with scenarios {
   with_tool(() => {
     expect run_command(Attempt.short.command()).exit_code == 0
     check_concurrent(first.command(), second.command(), reads: ["show best"])
+  })
+}
+
+test "Ctrl-C ends a hunt that's waiting for a suspended hunt's lock" with scenarios {
+  with_tool(() => {
+    _ = sim.pause_at_file_operation(
+      each(1..=20),
+      1h,
+      () => run_command(Attempt.short.command()),
+      _ => {
+        waiting = start_command(Attempt.long.command())
+        if waiting.wait_for_exit(1s) is none { waiting.signal(:int) }
+        expect waiting.wait_for_exit(1m) is not none
+      },
+    )
   })
 }

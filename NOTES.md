@@ -32,6 +32,9 @@
 - A hunt draws the saved record if it didn't beat it. It doesn't start its search from that record.
 - A hunt that's ended by Ctrl-C or SIGTERM exits with 0. It looks at signals and the clock about ten
   times a second, but it always plays at least one game.
+- A save waits for another hunt's lock or a stalled disk, even past `--time`. It gives up 5 s after
+  a signal, and the hunt then draws the unsaved game and dies by that signal. A hunt that's still
+  running 10 s after a signal, or gets a second Ctrl-C, dies at once.
 - When a search's top level finishes, it starts afresh, until the hunt's time or playouts run out.
 - In a record, x counts to the right and y down, from the top left of the starting dots.
 - A line has 2 to 64 dots. The default cross fits on the paper for lines of up to 23.

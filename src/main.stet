@@ -5,6 +5,7 @@ import cores
 import io
 import sockets { SignalQueue }
 import system
+import tasks
 import ./diagram
 import ./game { Game }
 import ./hunt { Hunt, Plan, PlayoutLimit, SearchCount }
@@ -13,6 +14,9 @@ import ./record { Record }
 import ./search { Iterations, LevelCount }
 
 const default_time = 10s
+
+// After a signal, a save gives up in 5 s, so this leaves time to draw its game.
+const time_to_stop = 10s
 
 // Nothing can write a file without first comparing its game with the one that's there.
 claim never uses files except [files.read, record.offer]
@@ -85,7 +89,8 @@ fn run_hunt(chosen: Puzzle, options: HuntOptions, signals: SignalQueue) {
   loop {
     hunt.run_awhile(cores.count())
     elapsed = Clock.monotonic() - started
-    is_over = hunt.is_finished() or elapsed >= time_limit or signals.next(wait: 0s) is not none
+    is_signaled = signals.next(wait: 0s) is not none or tasks.is_canceled()
+    is_over = hunt.is_finished() or elapsed >= time_limit or is_signaled
     if is_over { hunt.stop() }
 
     if hunt.best_length() > found_length {
@@ -113,10 +118,14 @@ fn run_hunt(chosen: Puzzle, options: HuntOptions, signals: SignalQueue) {
 // Returns the longer of this game and the saved one, if there's a record file.
 fn keep_record(file: cli.File?, found: Game) -> Game {
   path = file?.path() else return found
-  record.offer(path, found) catch e {
+
+  // A save goes on after a signal, but gives up if a lock or the disk holds it up for too long.
+  as_cleanup(() => cores.without_blocking(() => record.offer(path, found))) catch e {
     match e {
       record.RecordError(problem) => fail Failure.bad_record("{path.display()}: {problem}")
       io.Error(problem) => fail Failure.cannot_run("{problem}")
+      cores.Interrupted(_) =>
+        fail Failure.cannot_run("{path.display()}: gave up waiting to save it")
     }
   }
 }
@@ -148,11 +157,21 @@ fn print_game(played: Game) {
   }
 }
 
+// `until_signal` ends work that's stuck in a wait or a print. The queue is for a script's `&`,
+// which starts a program with SIGINT ignored, so that `until_signal` wouldn't hear it.
+fn with_stop_signals<E>(work: fn(SignalQueue) fails E) {
+  _ = sockets.until_signal(
+    [:int, :term],
+    time_to_stop,
+    () => sockets.receive_signals([:int, :term], work),
+  )
+}
+
 fn run(command: Command) {
   match command {
     :hunt(options) => {
       chosen = read_puzzle(options)
-      sockets.receive_signals([:int, :term], signals => run_hunt(chosen, options, signals))
+      with_stop_signals(signals => run_hunt(chosen, options, signals))
     }
     :show(file) => show(file.path())
   }

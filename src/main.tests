@@ -1,7 +1,9 @@
 // These tests run the real main on a simulated machine.
 import sim
 import unix { SignalKind }
-import server/scenarios { CommandResult, HostProcess, check_all_or_nothing, check_concurrent }
+import server/scenarios {
+  CommandResult, DiskFault, HostProcess, check_all_or_nothing, check_concurrent,
+}
 import server/scenarios { read_file, run_command, start_command, write_file }
 
 // One move on a row of three dots, which leaves no other.
@@ -171,35 +173,37 @@ test "Ctrl-C ends a hunt that's waiting for a suspended hunt's lock" with scenar
   })
 }
 
-// Signals a hunt while it's held up at each of its file operations in turn. Returns the hunt, and
-// whether it ended within `delay`, after which it's let go.
-fn signal_held_hunt(delay: Duration) -> (HostProcess, Bool)? {
+// Signals a hunt just before each of its file operations in turn, as the disk takes on this fault.
+fn signaled_hunt(fault: DiskFault) -> HostProcess {
   (operation, signal) = (each(1..=40), each(SignalKind.int, SignalKind.term))
   hunt = start_command(Attempt.long.command())
-  (_, has_ended) = sim.pause_at_file_operation(
+  (_, paused) = sim.pause_at_file_operation(
     operation,
-    1h,
-    () => hunt.wait_for_exit(1h),
+    1s,
+    () => hunt.wait_for_exit(15s),
     _ => {
+      scenarios.set_disk_fault(fault, optional: true)
       hunt.signal(signal)
-      hunt.wait_for_exit(delay) is not none
     },
   )
 
-  if operation == 1 { expect has_ended is not none }
-  if operation == 40 { expect has_ended is none }  // So no operation was left out.
-  (hunt, try has_ended)
+  if operation == 1 { expect paused is not none }
+  if operation == 40 { expect paused is none }  // So no operation was left out.
+  hunt
 }
 
-test "a signal ends a hunt, whichever file operation it's stuck at" with scenarios {
+test "a signal ends a hunt whose disk has stalled, and the game that it found is drawn"
+    with scenarios {
   with_tool(() => {
-    if signal_held_hunt(15s) is some((_, has_ended)) { expect has_ended }
+    hunt = signaled_hunt(:stalled("."))
+    expect hunt.exit_code() is not none
+    expect hunt.stdout().contains("26 moves") == hunt.stderr().contains("found a game")
   })
 }
 
 test "a signal doesn't stop a hunt from saving its game on a slow disk" with scenarios {
   with_tool(() => {
-    (hunt, _) = signal_held_hunt(2s) else return
+    hunt = signaled_hunt(:slow(100ms))
     expect hunt.exit_code() == 0
     expect hunt.stdout().ends_with("\n26 moves, with disjoint lines of 4 dots\n")
     expect run_command("show best") == CommandResult { stdout: hunt.stdout() }

@@ -71,3 +71,13 @@ code=0
 wait $! || code=$?
 [ "$code" = 1 ]
 expect_text hunted 'moves, with touching lines of 5 dots'
+
+# A hunt draws the record that another hunt has set meanwhile. With one iteration it never learns,
+# so it can't beat the first record, and has nothing to save.
+expect_exit 0 "$PROGRAM" hunt --seed 1 --searches 4 --playouts 20000 --record passed.json
+"$PROGRAM" hunt --time 2m --searches 1 --iterations 1 --record passed.json > hunted 2> passed.log &
+wait_for_text passed.log 'hunting with'
+expect_exit 0 "$PROGRAM" hunt --seed 1 --searches 4 --playouts 100000 --record passed.json
+kill -s TERM $!
+wait $!
+diff hunted out

@@ -72,12 +72,28 @@ wait $! || code=$?
 [ "$code" = 1 ]
 expect_text hunted 'moves, with touching lines of 5 dots'
 
-# A hunt draws the record that another hunt has set meanwhile. With one iteration it never learns,
-# so it can't beat the first record, and has nothing to save.
-expect_exit 0 "$PROGRAM" hunt --seed 1 --searches 4 --playouts 20000 --record passed.json
-"$PROGRAM" hunt --time 2m --searches 1 --iterations 1 --record passed.json > hunted 2> passed.log &
-wait_for_text passed.log 'hunting with'
-expect_exit 0 "$PROGRAM" hunt --seed 1 --searches 4 --playouts 100000 --record passed.json
-kill -s TERM $!
-wait $!
-diff hunted out
+# Whatever happens to the file meanwhile, a hunt ends with the longer of its own record and the
+# file's, both drawn and saved. With one iteration it never learns, so it finds no better game.
+expect_exit 0 "$PROGRAM" hunt --seed 1 --searches 4 --playouts 1 --record short.json
+expect_exit 0 "$PROGRAM" hunt --seed 1 --searches 4 --playouts 20000 --record medium.json
+expect_exit 0 "$PROGRAM" hunt --seed 1 --searches 4 --playouts 100000 --record long.json
+
+expect_record_after() {
+  expected=$1
+  shift
+  cp medium.json changed.json
+  rm -f changed.log
+  "$PROGRAM" hunt --time 2m --seed 1 --searches 1 --iterations 1 --record changed.json \
+    > hunted 2> changed.log &
+  wait_for_text changed.log 'hunting with'
+  "$@"
+  kill -s TERM $!
+  wait $!
+  cmp "$expected" changed.json
+  expect_exit 0 "$PROGRAM" show "$expected"
+  diff hunted out
+}
+
+expect_record_after medium.json rm changed.json
+expect_record_after medium.json cp short.json changed.json
+expect_record_after long.json cp long.json changed.json

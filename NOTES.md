@@ -29,7 +29,9 @@
 - Of equally long games, a hunt with `--playouts` keeps the one that took its search the least work,
   counted in rounds, and then the one from the first search. So there, a game counts as found once
   every search has done that much work, or when the hunt is ended early.
-- A hunt draws the saved record if it didn't beat it. It doesn't start its search from that record.
+- As it ends, a hunt compares the longest game that it knows with the file once more, and saves and
+  draws the longer. So it puts back a record that was removed meanwhile.
+- A hunt doesn't start its search from the saved record.
 - A hunt that's ended by Ctrl-C or SIGTERM exits with 0. It looks at signals and the clock about ten
   times a second, but it always plays at least one game.
 - A save waits for another hunt's lock or a stalled disk, even past `--time`. It gives up 5 s after

@@ -98,10 +98,13 @@ fn run_hunt(chosen: Puzzle, options: HuntOptions, signals: SignalQueue) {
       report_progress(elapsed, "found a game of {count_moves(found_length)}")
     }
 
-    if found_length > best.length() {
-      found = hunt.best_game()
-      best = keep_record(options.record, found) catch failure {
-        print_game(found)  // It couldn't be saved, so this is its only copy.
+    is_better = found_length > best.length()
+    if is_better { best = hunt.best_game() }
+
+    // The file may have changed since the last save, so a hunt always ends with one.
+    if is_better or is_over {
+      best = keep_record(options.record, best) catch failure {
+        print_game(best)  // It couldn't be saved, so this may be its only copy.
         fail failure
       }
     }

@@ -7,13 +7,19 @@
 - **How large is the paper?** The brief gives no size, but bitboards need one, and some games with
   lines of 2 to 4 dots never end. The search plays on 64 by 64 points, with the starting dots in the
   middle. A game that was stopped by that edge is reported as one that could go on.
+  But the search never tries a move past the edge, and says nothing if the best game has none left
+  open. Should it warn whenever the edge hid a move, or play on larger paper, more slowly?
+- **Should a hunt's memory be limited?** It isn't. A search of a game that fills the paper takes up
+  to 70 MB, and `--line 2 --searches 1024` passes 20 GB in 10 s. A hunt could run fewer searches.
+- **Should `show` refuse a game that's larger than the paper?** It draws any legal game, in memory
+  that grows with its width times its height: 300 MB for a handmade record of 10,000 moves.
 
 ## Rules that must always hold
 1. Every move adds exactly one new dot, and its line runs through that dot and through dots that
    were already there.
 2. No two lines share a segment. If lines may not touch, no two that run the same way share a dot.
-3. The search sees every legal move and no other: its updated move list always equals one computed
-   from scratch.
+3. The search sees every legal move on its paper and no other: its updated move list always equals
+   one computed from scratch.
 4. A saved record replays legally to the length that it states.
 5. My record is never lost or replaced by a shorter game, even if the program is killed or two hunts
    share the file.

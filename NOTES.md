@@ -1,18 +1,7 @@
 # Notes
 
 ## Open questions
-- **Which endpoints may be shared?** The brief doesn't say whether the choice covers lines that meet
-  at an angle. As in Morpion Solitaire's 5T and 5D, it covers only lines that run the same way.
-  Lines in different directions may always meet or cross.
-- **How large is the paper?** The brief gives no size, but bitboards need one, and some games with
-  lines of 2 to 4 dots never end. The search plays on 64 by 64 points, with the starting dots in the
-  middle. A game that was stopped by that edge is reported as one that could go on.
-  But the search never tries a move past the edge, and says nothing if the best game has none left
-  open. Should it warn whenever the edge hid a move, or play on larger paper, more slowly?
-- **Should a hunt's memory be limited?** It isn't. A search of a game that fills the paper takes up
-  to 70 MB, and `--line 2 --searches 1024` passes 20 GB in 10 s. A hunt could run fewer searches.
-- **Should `show` refuse a game that's larger than the paper?** It draws any legal game, in memory
-  that grows with its width times its height: 300 MB for a handmade record of 10,000 moves.
+There are none.
 
 ## Rules that must always hold
 1. Every move adds exactly one new dot, and its line runs through that dot and through dots that
@@ -25,6 +14,10 @@
    share the file.
 6. The diagram shows the game that was played: each new dot has its move's number, and every line is
    drawn.
+7. Every game searched begins with the kept moves, and then sees every legal move on the paper, and
+   no other.
+8. A hunt never draws or leaves as its record a game shorter than the one I gave it.
+9. What `moves` prints reads back as the same game.
 
 ## Other rules
 - A record belongs to one puzzle: the same starting dots, line length and touching rule. Blank margins
@@ -37,9 +30,9 @@
   every search has done that much work, or when the hunt is ended early.
 - As it ends, a hunt compares the longest game that it knows with the file once more, and saves and
   draws the longer. So it puts back a record that was removed meanwhile.
-- A hunt doesn't start its search from the saved record.
+- A hunt doesn't start its search from the saved record, unless that's given as its `--opening`.
 - A hunt that's ended by Ctrl-C or SIGTERM exits with 0. It looks at signals and the clock about ten
-  times a second, but it always plays at least one game.
+  times a second, but it plays at least one game, unless its kept moves leave none to play.
 - A save waits for another hunt's lock or a stalled disk, even past `--time`. It gives up 5 s after
   a signal, and the hunt then draws the unsaved game and dies by that signal. A hunt that's still
   running 10 s after a signal, or gets a second Ctrl-C, dies at once.
@@ -47,3 +40,15 @@
 - In a record, x counts to the right and y down, from the top left of the starting dots.
 - A line has 2 to 64 dots. The default cross fits on the paper for lines of up to 23.
 - A hunt has at most 1,024 searches and 255 levels.
+- An opening is a record if its first nonblank character is `{`, and otherwise a list of moves.
+  A byte-order mark doesn't count, and a list's comments may be in any encoding.
+- A list's move number, where there is one, is the move's place in the game, with a period after it.
+  A point has no space in it. A list is refused at its first bad line, whatever is wrong there.
+- The whole given game is checked before `--keep` is, so an illegal one exits with 1 whatever N is.
+  Only the kept moves have to be on the paper.
+- The given game is offered to the record before the search starts. If that fails, the hunt draws
+  nothing, since the game is still in its own file.
+- Of equally long games, the saved record wins, then the given game, and then the hunt's own.
+- A file that's both `--opening` and `--record` has to be a record. A list is refused, and left alone.
+- A hunt ends at once if it has an `--opening` whose kept moves leave no move on the paper, even with
+  `--keep 0`.

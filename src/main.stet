@@ -1,5 +1,6 @@
 // morpion hunt [OPTIONS]
 // morpion show RECORD
+// morpion moves RECORD
 import cli
 import cores
 import io
@@ -9,6 +10,7 @@ import tasks
 import ./diagram
 import ./game { Game }
 import ./hunt { Hunt, Plan, PlayoutLimit, SearchCount }
+import ./listing
 import ./puzzle { LineLength, Puzzle }
 import ./record { Record }
 import ./search { Iterations, LevelCount }
@@ -25,8 +27,9 @@ claim never uses files except [files.read, record.offer]
 data Options { command: Command }
 
 type Command =
-  | hunt(HuntOptions)       // search for a long game, and draw the best one
-  | show(record: cli.File)  // replay a saved record, and draw it
+  | hunt(HuntOptions)        // search for a long game, and draw the best one
+  | show(record: cli.File)   // replay a saved record, and draw it
+  | moves(record: cli.File)  // replay a saved record, and list its moves
 
 data HuntOptions {
   start: cli.File?,  // a drawing of the starting dots, with o for a dot; a cross if there's none
@@ -139,13 +142,13 @@ fn report_progress(elapsed: Duration, message: Str) {
   io.print_error("{elapsed.float_seconds().to_fixed(1).pad_start(7)}s  {message}")
 }
 
-fn show(path: Path) {
+fn read_record(path: Path) -> Game {
   contents = io.read(path) catch e { fail Failure.cannot_run("{e}") }
-  played = (Record.decode(contents).replay()) catch e {
-    fail Failure.bad_record("{path.display()}: {e}")
-  }
+  (Record.decode(contents).replay()) catch e { fail Failure.bad_record("{path.display()}: {e}") }
+}
 
-  print_game(played)
+fn print_moves(played: Game) {
+  for line in listing.write(played) { Console.print(line) }
 }
 
 fn print_game(played: Game) {
@@ -176,7 +179,8 @@ fn run(command: Command) {
       chosen = read_puzzle(options)
       with_stop_signals(signals => run_hunt(chosen, options, signals))
     }
-    :show(file) => show(file.path())
+    :show(file) => print_game(read_record(file.path()))
+    :moves(file) => print_moves(read_record(file.path()))
   }
 }
 

@@ -11,6 +11,36 @@ const row_record = `{"length":1,"puzzle":{"line_length":4,"lines_may_touch":fals
   + `{"x":0,"y":0},{"x":1,"y":0},{"x":2,"y":0}]},`
   + `"moves":[{"dot":{"x":3,"y":0},"line":{"x":0,"y":0,"direction":"east"}}]}`
 
+// Nine starting dots, for touching lines of four, and the longest game that they have.
+const small_puzzle = `"puzzle":{"line_length":4,"lines_may_touch":true,"start":[`
+  + `{"x":0,"y":0},{"x":1,"y":0},{"x":2,"y":0},{"x":3,"y":0},{"x":4,"y":1},`
+  + `{"x":0,"y":2},{"x":1,"y":2},{"x":4,"y":2},{"x":4,"y":3}]}`
+
+const longest_record = `{"length":8,`
+  + small_puzzle
+  + `,"moves":[`
+  + `{"dot":{"x":4,"y":0},"line":{"x":1,"y":0,"direction":"east"}},`
+  + `{"dot":{"x":4,"y":-1},"line":{"x":4,"y":-1,"direction":"south"}},`
+  + `{"dot":{"x":2,"y":1},"line":{"x":1,"y":2,"direction":"northeast"}},`
+  + `{"dot":{"x":3,"y":2},"line":{"x":1,"y":0,"direction":"southeast"}},`
+  + `{"dot":{"x":2,"y":2},"line":{"x":0,"y":2,"direction":"east"}},`
+  + `{"dot":{"x":2,"y":-1},"line":{"x":2,"y":-1,"direction":"south"}},`
+  + `{"dot":{"x":5,"y":2},"line":{"x":2,"y":-1,"direction":"southeast"}},`
+  + `{"dot":{"x":6,"y":2},"line":{"x":3,"y":2,"direction":"east"}}]}`
+  + "\n"
+
+const longest_list = """
+  1. 4,0 on 1,0 to 4,0
+  2. 4,-1 on 4,-1 to 4,2
+  3. 2,1 on 1,2 to 4,-1
+  4. 3,2 on 1,0 to 4,3
+  5. 2,2 on 0,2 to 3,2
+  6. 2,-1 on 2,-1 to 2,2
+  7. 5,2 on 2,-1 to 5,2
+  8. 6,2 on 3,2 to 6,2
+
+  """
+
 fn with_tool(scene: fn()) {
   scenarios.run(main, autostart: false, files: [("row.json", row_record)], scene)
 }
@@ -39,16 +69,26 @@ test "show says when a game isn't over" with scenarios {
   })
 }
 
-test "show refuses a record that's false, damaged or missing" with scenarios {
+test "moves lists a record's moves, and nothing else" with scenarios {
+  with_tool(() => {
+    write_file("best.json", longest_record)
+    expect run_command("moves best.json") == CommandResult { stdout: longest_list }
+    write_file("best.json", `{"length":0,` + small_puzzle + `,"moves":[]}`)
+    expect run_command("moves best.json") == CommandResult {}
+  })
+}
+
+test "show and moves refuse a record that's false, damaged or missing" with scenarios {
+  command = each("show", "moves")
   with_tool(() => {
     write_file("bad", row_record.replace(`"length":1`, `"length":2`))
-    expect run_command("show bad") == failure(1, "bad: it states a length of 2, but lists 1")
+    expect run_command("{command} bad") == failure(1, "bad: it states a length of 2, but lists 1")
     write_file("bad", row_record.replace("east", "south"))
-    expect run_command("show bad")
+    expect run_command("{command} bad")
       == failure(1, "bad: move 1 is illegal: its line passes through an empty point")
     write_file("bad", "[]")
-    expect run_command("show bad") == failure(1, "bad: it isn't a record: must be an object")
-    expect run_command("show gone") == failure(2, `"gone": no such file or folder`)
+    expect run_command("{command} bad") == failure(1, "bad: it isn't a record: must be an object")
+    expect run_command("{command} gone") == failure(2, `"gone": no such file or folder`)
   })
 }
 

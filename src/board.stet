@@ -227,6 +227,9 @@ pub fn Board.line(self, id: LineId) -> Line {
   Line { ..line, x: i32(line.x - @margin.x), y: i32(line.y - @margin.y) }
 }
 
+// Returns the open move that draws this line, if there is one.
+pub fn Board.find(self, line: Line) -> LineId? { @moves.first_where(id => @line(id) == line) }
+
 inline fn Board.empty_bit(self, id: LineId) -> Bit {
   proved require @moves.has(id)
   claim bitboards.is_only_gap(@masks.dots[Int(id) / 64], Int(id) % 64, @line_length, result)

@@ -1,6 +1,7 @@
 import random
 import ./board { Board }
 import ./helpers { cross, drawn, move_at, random_game }
+import ./opening { Opening }
 import ./search { Search }
 
 test "it draws lines in all four directions" {
@@ -92,5 +93,5 @@ test "it shows every dot and every segment when the labels fill their space, and
   puzzle = drawn("oo\noo", 3)
   var hunt = Search(Board(puzzle), 1, 1, random.new(1))
   _ = hunt.step()
-  check_drawing(search.checked_game(puzzle, hunt.best_moves[..each(999, 1000, 1500)]))
+  check_drawing(Opening(puzzle).continued(hunt.best_moves[..each(999, 1000, 1500)]))
 }

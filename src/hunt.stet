@@ -5,9 +5,9 @@
 // then the one from the earlier search. That's how a seed always gives the same game.
 import parallel
 import random
-import ./board { Board, LineId }
+import ./board { LineId }
 import ./game { Game }
-import ./puzzle { Puzzle }
+import ./opening { Opening }
 import ./search { Iterations, LevelCount, Search }
 
 // The searches share this. Changing it would change which game a seed gives.
@@ -28,7 +28,7 @@ pub data Plan {
   max_playouts: PlayoutLimit?,  // For each search.
 }
 
-// A game that was the longest of its search at the time.
+// A game that was the longest of its search at the time, without the kept moves.
 type Find { moves: List<LineId>, round: Int, search_index: Int }
 
 fn Find.rank(self) -> (Int, Int, Int) { (@moves.size, -@round, -@search_index) }
@@ -72,18 +72,17 @@ fn Agenda.put_back(edit self, take runner: Box<Runner>, work: Int) {
   if runner.is_finished() { @finished.push(runner) } else { @ready.push_back(runner) }
 }
 
-pub type Hunt { puzzle: Puzzle, is_repeatable: Bool, agenda: Agenda, best: Find }
+pub type Hunt { opening: Opening, is_repeatable: Bool, agenda: Agenda, best: Find }
   // With no search, a hunt would pass for finished, and report an empty game.
   claim @agenda.runner_count() > 0
 
-pub fn Hunt.new(puzzle: Puzzle, plan: Plan, round_work: Int = work_per_round) -> Hunt {
+pub fn Hunt.new(opening: Opening, plan: Plan, round_work: Int = work_per_round) -> Hunt {
   claim result.agenda.runner_count() == plan.searches and not result.is_finished()
 
-  opening = Board(puzzle)
   runners = List.filled_by(plan.searches, index => {
     rng = random.stream(plan.seed, index)
     Box.of(Runner {
-      search: Search(opening, plan.levels, plan.iterations, rng),
+      search: Search(opening.board, plan.levels, plan.iterations, rng),
       index,
       max_playouts: plan.max_playouts,
       round_size: round_work / plan.searches,
@@ -91,7 +90,7 @@ pub fn Hunt.new(puzzle: Puzzle, plan: Plan, round_work: Int = work_per_round) ->
   })
 
   Hunt {
-    puzzle,
+    opening,
     is_repeatable: plan.max_playouts is not none,
     agenda: Agenda { ready: Deque.of(runners) },
     best: Find { moves: [], round: 0, search_index: 0 },
@@ -152,6 +151,6 @@ pub fn Hunt.playout_count(self) -> Int {
     + @agenda.finished.sum(runner => runner.search.playout_count)
 }
 
-pub fn Hunt.best_length(self) -> Size { @best.moves.size }
+pub fn Hunt.best_length(self) -> Size { @opening.kept.length() + @best.moves.size }
 
-pub fn Hunt.best_game(self) -> Game { search.checked_game(@puzzle, @best.moves) }
+pub fn Hunt.best_game(self) -> Game { @opening.continued(@best.moves) }

@@ -1,9 +1,11 @@
-import ./helpers { cross, drawn }
+import ./board { Board }
+import ./helpers { cross, drawn, random_game }
+import ./puzzle { Puzzle }
 
 const plan = Plan { levels: 2, iterations: 5, searches: 3, seed: 9, max_playouts: 12 }
 
 test "a hunt reports the best of its searches, each of which has its own random numbers" {
-  var hunt = Hunt(cross(5), plan)
+  var hunt = Hunt(Opening(cross(5)), plan)
   while not hunt.is_finished() { hunt.run_awhile(2) }
 
   lengths = List.filled_by(3, index => {
@@ -17,8 +19,18 @@ test "a hunt reports the best of its searches, each of which has its own random 
   expect hunt.best_length() == lengths.max() and hunt.best_game().length() == lengths.max()
 }
 
+test "a hunt's game begins with the kept moves, and its length counts them" {
+  (given, count) = (random_game(cross(5), 1, 15), each(0, 1, 15))
+  var hunt = Hunt(Opening.of(given, count), plan)
+  while not hunt.is_finished() { hunt.run_awhile(2) }
+
+  best = hunt.best_game()
+  expect best.moves[..count] == given.moves[..count] and best.legal_moves().is_empty()
+  expect hunt.best_length() == best.length()
+}
+
 test "a run ends even if there are no moves and no limit" {
-  var hunt = Hunt(drawn("o", 5), Plan { ..plan, iterations: 1000, max_playouts: none })
+  var hunt = Hunt(Opening(drawn("o", 5)), Plan { ..plan, iterations: 1000, max_playouts: none })
   hunt.run_awhile(1)
   expect not hunt.is_finished() and hunt.best_length() == 0
 }
@@ -58,7 +70,7 @@ fn Hunt.run_one(edit self, index: Int, work: Int) {
 test "however the searches race, a hunt only reports games that they'd report in step" (seed: Int) {
   puzzle = cross(4, false)
   expected = games_in_step(puzzle, seed)
-  var hunt = Hunt(puzzle, Plan { ..tying, seed }, small_round), rng = random.new(seed)
+  var hunt = Hunt(Opening(puzzle), Plan { ..tying, seed }, small_round), rng = random.new(seed)
   while not hunt.is_finished() {
     // The last to run is at the back, so this lets one get far ahead.
     count = hunt.agenda.ready.size
@@ -71,7 +83,7 @@ test "however the searches race, a hunt only reports games that they'd report in
 
 test "a game only waits if the hunt can be repeated, and not once it's stopped" {
   max_playouts: PlayoutLimit? = each(none, 30)
-  var hunt = Hunt(cross(5), Plan { ..tying, max_playouts }, small_round)
+  var hunt = Hunt(Opening(cross(5)), Plan { ..tying, max_playouts }, small_round)
   hunt.run_one(3, 1)
   expect (hunt.best_length() > 0) == (max_playouts is none)
   hunt.stop()
@@ -79,7 +91,7 @@ test "a game only waits if the hunt can be repeated, and not once it's stopped" 
 }
 
 test "a game counts as soon as every search has finished its round" {
-  var hunt = Hunt(cross(5), tying, small_round)
+  var hunt = Hunt(Opening(cross(5)), tying, small_round)
   for _ in 0..4 {
     expect hunt.best_length() == 0
     hunt.run_one(0, small_round)

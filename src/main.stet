@@ -11,6 +11,7 @@ import ./diagram
 import ./game { Game }
 import ./hunt { Hunt, Plan, PlayoutLimit, SearchCount }
 import ./listing
+import ./opening { Opening }
 import ./puzzle { LineLength, Puzzle }
 import ./record { Record }
 import ./search { Iterations, LevelCount }
@@ -87,7 +88,7 @@ fn run_hunt(chosen: Puzzle, options: HuntOptions, signals: SignalQueue) {
   time_limit = options.time else if options.playouts is none { default_time } else { forever }
   io.print_error("hunting with --seed {plan.seed} --searches {plan.searches}")
 
-  var hunt = Hunt(chosen, plan), found_length = 0
+  var hunt = Hunt(Opening(chosen), plan), found_length = 0
   started = Clock.monotonic()
   loop {
     hunt.run_awhile(cores.count())

@@ -2,7 +2,6 @@
 // same games in every release and on every processor, so the fast code must match this to the bit.
 import random { Rng }
 import ./board { Board, LineId, line_count }
-import ./puzzle { Puzzle }
 
 pub data PlainPolicy { weights: List<F64> = List.filled(line_count, 1.0) }
 
@@ -10,8 +9,8 @@ pub data PlainPlayout { moves: List<LineId> = [], options: List<List<LineId>> = 
 
 pub data PlainPlayer { opening: Board, rng: Rng }
 
-pub fn PlainPlayer.new(puzzle: Puzzle, seed: Int) -> PlainPlayer {
-  PlainPlayer { opening: Board(puzzle), rng: random.new(seed) }
+pub fn PlainPlayer.new(opening: Board, seed: Int) -> PlainPlayer {
+  PlainPlayer { opening, rng: random.new(seed) }
 }
 
 pub fn PlainPlayer.play(edit self, policy: PlainPolicy) -> PlainPlayout {

@@ -19,7 +19,7 @@ pub type Player {
   draws: Draws,
   running_totals: List<F64>,
 }
-  claim @opening.played.is_empty() and identical(@board.sheet, @opening.sheet)
+  claim identical(@board.sheet, @opening.sheet)
   claim if @sprinter is some(sprinter) { identical(sprinter.sheet, @opening.sheet) }
 
 // Whether the game is legal, and goes on until no line that fits on the paper is open.
@@ -28,25 +28,25 @@ spec fn is_played_out(playout: Playout, laid: Sheet) -> Bool {
 }
 
 pub fn Player.new(take opening: Board, rng: Rng) -> Player {
-  proved require opening.played.is_empty()
   claim identical(result.opening, opening)
 
   sprinter = Sprinter(opening)
   Player { board: opening, opening, sprinter, draws: Draws(rng), running_totals: [] }
 }
 
-// Plays until no move remains, and overwrites `playout` with that game.
+// Plays on from the opening until no move remains, and overwrites `playout` with that game.
 pub fn Player.play(edit self, policy: Policy, edit playout: Playout) {
   claim identical(@opening, old @opening)
 
-  // At every turn, the moves to choose from are those from scratch, whichever updater listed them.
-  claim playout.is_true_to(@opening.sheet) and is_played_out(playout, @opening.sheet)
+  // The game begins with the opening's moves. At every turn after them, the moves to choose from
+  // are those from scratch, whichever updater listed them.
+  claim playout.is_true_to(@opening) and is_played_out(playout, @opening.sheet)
 
   playout.length = 0
-  playout.played = proof_only([])
+  playout.played = @opening.played
   var is_at_opening = true, pause = 1
   loop {
-    invariant identical(@opening, old @opening) and playout.is_true_to(@opening.sheet)
+    invariant identical(@opening, old @opening) and playout.is_true_to(@opening)
     invariant playout.played == if is_at_opening { @opening.played } else { @board.played }
 
     sprint_start = playout.length
@@ -60,7 +60,7 @@ pub fn Player.play(edit self, policy: Policy, edit playout: Playout) {
     if not is_short { pause = 1 }
     for _ in 0..pause {
       invariant identical(@opening, old @opening)
-        and playout.is_true_to(@opening.sheet)
+        and playout.is_true_to(@opening)
         and playout.played == @board.played
 
       if @board.moves.is_empty() { return }
@@ -79,9 +79,9 @@ inline fn Player.sprint(
   policy: Policy,
   edit playout: Playout,
 ) -> Size? {
-  proved require playout.is_true_to(@opening.sheet)
+  proved require playout.is_true_to(@opening)
   proved require playout.played == if is_at_opening { @opening.played } else { @board.played }
-  claim identical(@opening, old @opening) and playout.is_true_to(@opening.sheet)
+  claim identical(@opening, old @opening) and playout.is_true_to(@opening)
   claim match result {
     none => playout.played == old playout.played and @board.played == old @board.played
     some(0) => is_played_out(playout, @opening.sheet)
@@ -94,7 +94,7 @@ inline fn Player.sprint(
   edit sprinter = try @sprinter
   sprinter.start_from(position)
   playout.begin_turn(position.moves)
-  proof playouts.same_game_is_true(@opening.sheet, old playout, playout)
+  proof playouts.same_game_is_true(@opening, old playout, playout)
 
   loop {
     invariant identical(@opening, old @opening)
@@ -112,7 +112,7 @@ inline fn Player.sprint(
     @draws.top_up()
     (length, start) = (playout.length, playout.work())
     playout.make_room(start + max_options)
-    proof playouts.same_game_is_true(@opening.sheet, before, playout)
+    proof playouts.same_game_is_true(@opening, before, playout)
     most = min(@draws.ready_count(), playout.turns.size - length)
     earlier: ProofOnly<List<Turn>> = proof_only(playout.turns[..length])
     edit turns = playout.turns[length..length + most]
@@ -144,15 +144,15 @@ inline fn Player.sprint(
 
 // The plain loop's turn, which works in any position.
 simd fn Player.play_turn(edit self, policy: Policy, edit playout: Playout) {
-  proved require playout.is_true_to(@opening.sheet) and playout.played == @board.played
+  proved require playout.is_true_to(@opening) and playout.played == @board.played
   claim identical(@opening, old @opening)
-  claim playout.is_true_to(@opening.sheet) and playout.played == @board.played
+  claim playout.is_true_to(@opening) and playout.played == @board.played
 
   option_count = @board.moves.size
   @running_totals.grow_to(option_count, 0.0)
   chosen = policy.choose(@board.moves, @draws.next(), edit @running_totals)
   playout.begin_turn(@board.moves)
-  proof playouts.same_game_is_true(@opening.sheet, old playout, playout)
+  proof playouts.same_game_is_true(@opening, old playout, playout)
 
   spec earlier = playout.turns[..playout.length]
   playout.end_turn(option_count, chosen, kept: @board.play(@board.moves[chosen]))

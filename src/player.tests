@@ -1,14 +1,14 @@
 // These compare whole playouts with the plain rules, whichever updater played each turn.
 import random
-import ./game { Game }
-import ./helpers { cross, drawn }
+import ./helpers { cross, drawn, random_game }
+import ./opening { Opening }
 import ./puzzle { Point, Puzzle }
 
 // Compares the options of the first `close_turns` turns, of every 500th, and of the end, with the
 // moves from scratch.
-fn check_against_scratch(puzzle: Puzzle, seed: Int, close_turns: Size = 200) {
-  board = Board(puzzle)
-  var player = Player(board, random.new(seed)), playout = Playout {}, plain = Game(puzzle)
+fn check_against_scratch(opening: Opening, seed: Int, close_turns: Size = 200) {
+  board = opening.board
+  var player = Player(board, random.new(seed)), playout = Playout {}, plain = copy opening.kept
 
   // The game that's checked reuses the space of another.
   for _ in 0..2 { player.play(Policy.uniform(), edit playout) }
@@ -27,13 +27,19 @@ fn check_against_scratch(puzzle: Puzzle, seed: Int, close_turns: Size = 200) {
 }
 
 test "a playout's options are those from scratch, on the cross" {
-  check_against_scratch(cross(each(4, 5, 6), each(true, false)), 1)
+  check_against_scratch(Opening(cross(each(4, 5, 6), each(true, false))), 1)
+}
+
+test "a playout's options are those from scratch, after an opening or a whole game" {
+  given = random_game(cross(each(4, 5, 6), each(true, false)), 1, 200)
+  count = each(1, given.length() / 2, given.length() - 1, given.length())
+  check_against_scratch(Opening.of(given, count), 1)
 }
 
 // A sprint gives up on these, because its list overflows or it reaches the edge.
 test "a playout's options are those from scratch, with short lines" {
   set_time_limit(120s)
-  check_against_scratch(each(drawn("o", 2, false), drawn("oo\noo", 3)), 1, 60)
+  check_against_scratch(Opening(each(drawn("o", 2, false), drawn("oo\noo", 3))), 1, 60)
 }
 
 type SprintLine = Int where 4 <= it <= 5
@@ -54,5 +60,5 @@ test "a playout's options are those from scratch, on a patch anywhere on the pap
     dots.push(Point { x: left + rng.below(6), y: top + rng.below(6) })
   }
 
-  check_against_scratch(Puzzle(dots, line_length, lines_may_touch), seed)
+  check_against_scratch(Opening(Puzzle(dots, line_length, lines_may_touch)), seed)
 }

@@ -1,7 +1,7 @@
 // A game, with the choice that it had at each turn, so that learning needn't replay it.
 part proofs/playout
 
-import ./board { LineId }
+import ./board { Board, LineId }
 import ./game { Move }
 import ./sheet { Sheet }
 
@@ -18,29 +18,35 @@ pub data Turn {
   kept: u64 = 0,    // Which of them stayed legal, if there were at most 64.
 }
 
+// Only the turns after the opening are here, so kept moves cost nothing to play or to learn from.
 // The lists are longer than the game, and are written over by the next one.
 pub data Playout {
   options: List<LineId> = [],  // Each turn's legal moves, one turn after another.
   turns: List<Turn> = [],
   length: Size = 0,
-  played: ProofOnly<List<Move>> = proof_only([]),  // The game, as the plain rules have it.
+  played: ProofOnly<List<Move>> = proof_only([]),  // The whole game, as the plain rules have it.
 }
 
-pub spec fn Playout.is_true_to(self, sheet: Sheet) -> Bool {
-  @length <= @turns.size and records(sheet, @options, @turns[..@length], @played)
+// Whether the game is the opening's moves, and then these turns.
+pub spec fn Playout.is_true_to(self, opening: Board) -> Bool {
+  @length <= @turns.size
+    and records(opening.sheet, @options, @turns[..@length], @played)
+    and @played.size == opening.played.size + @length
+    and opening.played.is_prefix_of(@played)
 }
 
 // Whether each turn's options are the list from scratch, and the one that was chosen was played.
+// The turns are the game's last ones.
 pub spec fn records(sheet: Sheet, options: [LineId], turns: [Turn], played: [Move]) -> Bool {
   opaque
 
-  claim if result { end_of(turns) <= options.size and played.size == turns.size }
+  claim if result { end_of(turns) <= options.size and turns.size <= played.size }
 
-  played.size == turns.size and end_of(turns) <= options.size and every number, turn in turns {
-    start = end_of(turns[..number])
+  turns.size <= played.size and end_of(turns) <= options.size and every number, turn in turns {
+    (start, at) = (end_of(turns[..number]), played.size - turns.size + number)
     start + turn.chosen < turn.end <= end_of(turns)
-      and sheet.lists(options[start..turn.end], played[..number])
-      and played[number].line == sheet.line(options[start + turn.chosen])
+      and sheet.lists(options[start..turn.end], played[..at])
+      and played[at].line == sheet.line(options[start + turn.chosen])
   }
 }
 

@@ -1,6 +1,7 @@
 import random { Rng }
 import ./board { Board }
 import ./helpers { cross, drawn }
+import ./opening { Opening }
 import ./plain { PlainPlayer, PlainPlayout, PlainPolicy }
 import ./player { Player }
 import ./playout { Playout }
@@ -113,10 +114,11 @@ test "a snapshot brings back its weights, even for lines that were met later" {
 }
 
 // Plays and learns as a search's lowest level does, beside the plain version.
-fn check_against_plain(puzzle: Puzzle, seed: Int, playout_count: Int) {
-  var player = new_player(puzzle, seed), policy = Policy.uniform()
+fn check_against_plain(puzzle: Puzzle, seed: Int, playout_count: Int, kept_count: Size = 0) {
+  start = Opening.of(helpers.random_game(puzzle, seed, kept_count), kept_count).board
+  var player = Player(start, random.new(seed)), policy = Policy.uniform()
   var lesson = Lesson()
-  var plain = PlainPlayer(puzzle, seed), plain_policy = PlainPolicy {}, plain_best = PlainPlayout {}
+  var plain = PlainPlayer(start, seed), plain_policy = PlainPolicy {}, plain_best = PlainPlayout {}
   for _ in 0..playout_count {
     (playout, plain_playout) = (player.next_playout(policy), plain.play(plain_policy))
     expect playout.moves() == plain_playout.moves
@@ -140,6 +142,10 @@ test "the games and weights are the plain version's, on the cross" {
   check_against_plain(cross(each(4, 5, 6), each(true, false)), 1, 30)
 }
 
+test "the games and weights are the plain version's, after an opening" {
+  check_against_plain(cross(each(4, 5, 6), each(true, false)), 1, 30, kept_count: 5)
+}
+
 // Keys are F32s, so most of these weights are too large or too small for one.
 test "the games are the plain version's, with weights of every size" (seed: Int) {
   var policy = Policy.uniform(), plain_policy = PlainPolicy {}, rng = random.new(seed)
@@ -150,7 +156,7 @@ test "the games are the plain version's, with weights of every size" (seed: Int)
     plain_policy.weights[id] = levels[id % 61]
   }
 
-  var player = new_player(cross(5), seed), plain = PlainPlayer(cross(5), seed)
+  var player = new_player(cross(5), seed), plain = PlainPlayer(Board(cross(5)), seed)
   for _ in 0..3 {
     expect player.next_playout(policy).moves() == plain.play(plain_policy).moves
   }

@@ -5,12 +5,10 @@
 // recursion is kept in a list here, so that a search can pause after any playout.
 import random { Rng }
 import ./board { Board, LineId }
-import ./game { Game }
 import ./lesson { Lesson }
 import ./player { Player }
 import ./playout { Playout }
 import ./policy { Policy, Snapshot }
-import ./puzzle { Puzzle }
 
 pub type LevelCount = Int where 1 <= it <= 255
 pub type Iterations = Int where it >= 1
@@ -24,17 +22,15 @@ type Level { policy: Snapshot, best: Playout, runs: Int }
 pub type Search {
   iterations: Iterations,
   player: Player,
-  policy: Policy,       // The lowest level's, which has no use for its snapshot.
-  lesson: Lesson,       // The game that was last learned from.
-  levels: List<Level>,  // The lowest comes first.
-  latest: Playout,      // The game that's being passed up to a level.
-  pub readonly best_moves: List<LineId>,
+  policy: Policy,                         // The lowest level's, which has no use for its snapshot.
+  lesson: Lesson,                         // The game that was last learned from.
+  levels: List<Level>,                    // The lowest comes first.
+  latest: Playout,                        // The game that's being passed up to a level.
+  pub readonly best_moves: List<LineId>,  // These follow the opening's.
   pub readonly playout_count: Int,
 }
 
 pub fn Search.new(opening: Board, levels: LevelCount, iterations: Iterations, rng: Rng) -> Search {
-  proved require opening.played.is_empty()
-
   Search {
     iterations,
     player: Player(opening, rng),
@@ -49,18 +45,6 @@ pub fn Search.new(opening: Board, levels: LevelCount, iterations: Iterations, rn
     best_moves: [],
     playout_count: 0,
   }
-}
-
-// Returns the game that a search's moves make, after checking each against the plain rules.
-pub fn checked_game(puzzle: Puzzle, moves: [LineId]) -> Game {
-  var board = Board(puzzle), played = Game(puzzle)
-  for id in moves {
-    if not board.moves.has(id) { panic("the search made a move that wasn't open") }
-    played.play(board.describe(id)) catch _ { panic("the search made an illegal move") }
-    _ = board.play(id)
-  }
-
-  played
 }
 
 // Runs one playout, and learns from it. Returns a measure of the work that this took.

@@ -1,4 +1,5 @@
 import ./helpers { cross, drawn }
+import ./opening { Opening }
 
 // The algorithm as it was published, by recursion. It adds each playout's length to `lengths`.
 fn plain_search(
@@ -59,12 +60,12 @@ test "learning beats as many unbiased playouts" {
     _ = blind.step()
   }
 
-  best = checked_game(cross(5), learning.best_moves)
+  best = Opening(cross(5)).continued(learning.best_moves)
   expect best.length() > blind.best_moves.size and best.legal_moves().is_empty()
 }
 
 test "a puzzle with no moves has an empty game" {
   var search = Search(Board(drawn("o.o", 5)), 2, 2, random.new(1))
   for _ in 0..5 { _ = search.step() }
-  expect checked_game(drawn("o.o", 5), search.best_moves).length() == 0
+  expect Opening(drawn("o.o", 5)).continued(search.best_moves).length() == 0
 }

@@ -30,7 +30,7 @@ pub proof fn one_more_turn(
   claim records(sheet, options, turns + [turn], next_played)
 }
 
-pub proof fn same_game_is_true(sheet: Sheet, before: Playout, after: Playout) {
-  require before.is_true_to(sheet), after.has_game_of(before)
-  claim after.is_true_to(sheet) and after.turns[..after.length] == before.turns[..before.length]
+pub proof fn same_game_is_true(opening: Board, before: Playout, after: Playout) {
+  require before.is_true_to(opening), after.has_game_of(before)
+  claim after.is_true_to(opening) and after.turns[..after.length] == before.turns[..before.length]
 }

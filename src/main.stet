@@ -17,6 +17,7 @@ import ./record { Record }
 import ./search { Iterations, LevelCount }
 
 const default_time = 10s
+const byte_order_mark = "\u{feff}"
 
 // After a signal, a save gives up in 5 s, so this leaves time to draw its game.
 const time_to_stop = 10s
@@ -36,6 +37,8 @@ data HuntOptions {
   start: cli.File?,  // a drawing of the starting dots, with o for a dot; a cross if there's none
   line: LineLength = 5,  // the number of dots on a line
   disjoint: Bool,  // don't let lines that run the same way share an endpoint
+  opening: cli.File?,  // hunt on from this game: a record, or a list as `moves` prints it
+  keep: Size?,  // keep only the first N moves of that game; all of them by default
   record: cli.File?,  // keep the longest game in this file, from one hunt to the next
   time: Duration?,  // stop after this long, as in 90s or 2h; 10s unless --playouts is given
   playouts: PlayoutLimit?,  // stop each search after N random games
@@ -43,13 +46,13 @@ data HuntOptions {
   iterations: Iterations = 100,  // how many times each level runs the one below
   searches: SearchCount?,  // run N independent searches; one for each core by default
   seed: Int?,  // repeat the random choices of an earlier hunt
-}
+} where keep is none or opening is not none, "--keep needs an --opening"
 
 Options is cli.Cli { command as "COMMAND" }
 HuntOptions is cli.Cli
 
 // Each case holds the message for the user.
-type Failure = bad_record(Text) | cannot_run(Text)
+type Failure = bad_game(Text) | cannot_run(Text)
 
 fn read_puzzle(options: HuntOptions) -> Puzzle {
   file = options.start else {
@@ -66,6 +69,32 @@ fn read_puzzle(options: HuntOptions) -> Puzzle {
   }
 }
 
+// Returns the whole game that the hunt is given, which has no moves unless there's an --opening.
+fn read_given_game(options: HuntOptions) -> Game {
+  chosen = read_puzzle(options)
+  path = options.opening?.path() else return Game(chosen)
+  contents = io.read(path) catch e { fail Failure.cannot_run("{e}") }
+  parse_game(chosen, contents) catch e { fail Failure.bad_game("{path.display()}: {e}") }
+}
+
+fn parse_game(chosen: Puzzle, contents: [u8]) -> Game {
+  unmarked = contents.strip_prefix(byte_order_mark) else contents
+  if unmarked.trim_start().starts_with("\{") {
+    Record.decode(contents).replay_for(chosen)
+  } else {
+    listing.read(chosen, unmarked)
+  }
+}
+
+fn keep_moves(given: Game, keep: Size?) -> Opening {
+  count = keep else given.length()
+  if count > given.length() {
+    fail Failure.cannot_run("--keep is {count}, but the game has {count_moves(given.length())}")
+  }
+
+  Opening.of(given, count) catch e { fail Failure.cannot_run("{e}") }
+}
+
 fn plan_hunt(options: HuntOptions) -> Plan {
   Plan {
     levels: options.levels,
@@ -77,9 +106,15 @@ fn plan_hunt(options: HuntOptions) -> Plan {
 }
 
 // A signal ends the hunt early, just as its time limit would.
-fn run_hunt(chosen: Puzzle, options: HuntOptions, signals: SignalQueue) {
-  // Offering an empty game finds out whether the record can be used, before any time is spent.
-  var best = keep_record(options.record, Game(chosen))
+fn run_hunt(given: Game, start: Opening, options: HuntOptions, signals: SignalQueue) {
+  // Even if the game is empty, this finds out whether the record can be used, before time is spent.
+  var best = keep_record(options.record, given)
+  if options.opening is not none and start.board.moves.is_empty() {
+    io.print_error("the kept moves leave no move on the paper, so there's nothing to search")
+    print_game(best)
+    return
+  }
+
   if best.length() > 0 {
     io.print_error("the record to beat is {count_moves(best.length())}")
   }
@@ -88,7 +123,7 @@ fn run_hunt(chosen: Puzzle, options: HuntOptions, signals: SignalQueue) {
   time_limit = options.time else if options.playouts is none { default_time } else { forever }
   io.print_error("hunting with --seed {plan.seed} --searches {plan.searches}")
 
-  var hunt = Hunt(Opening(chosen), plan), found_length = 0
+  var hunt = Hunt(start, plan), found_length = start.kept.length()
   started = Clock.monotonic()
   loop {
     hunt.run_awhile(cores.count())
@@ -129,7 +164,7 @@ fn keep_record(file: cli.File?, found: Game) -> Game {
   // A save goes on after a signal, but gives up if a lock or the disk holds it up for too long.
   as_cleanup(() => cores.without_blocking(() => record.offer(path, found))) catch e {
     match e {
-      record.RecordError(problem) => fail Failure.bad_record("{path.display()}: {problem}")
+      record.RecordError(problem) => fail Failure.bad_game("{path.display()}: {problem}")
       io.Error(problem) => fail Failure.cannot_run("{problem}")
       cores.Interrupted(_) =>
         fail Failure.cannot_run("{path.display()}: gave up waiting to save it")
@@ -145,7 +180,7 @@ fn report_progress(elapsed: Duration, message: Str) {
 
 fn read_record(path: Path) -> Game {
   contents = io.read(path) catch e { fail Failure.cannot_run("{e}") }
-  (Record.decode(contents).replay()) catch e { fail Failure.bad_record("{path.display()}: {e}") }
+  (Record.decode(contents).replay()) catch e { fail Failure.bad_game("{path.display()}: {e}") }
 }
 
 fn print_moves(played: Game) {
@@ -177,8 +212,9 @@ fn with_stop_signals<E>(work: fn(SignalQueue) fails E) {
 fn run(command: Command) {
   match command {
     :hunt(options) => {
-      chosen = read_puzzle(options)
-      with_stop_signals(signals => run_hunt(chosen, options, signals))
+      given = read_given_game(options)
+      start = keep_moves(given, options.keep)
+      with_stop_signals(signals => run_hunt(given, start, options, signals))
     }
     :show(file) => print_game(read_record(file.path()))
     :moves(file) => print_moves(read_record(file.path()))
@@ -189,7 +225,7 @@ fn main() -> u8 {
   options = cli.read<Options>("morpion") catch e { return cli.report(e) }
   run(options.command) catch failure {
     return match failure {
-      :bad_record(message) => io.report(1, "morpion: {system.unquoted_line(message)}")
+      :bad_game(message) => io.report(1, "morpion: {system.unquoted_line(message)}")
       :cannot_run(message) => io.report(2, "morpion: {system.unquoted_line(message)}")
     }
   }

@@ -41,6 +41,21 @@ const longest_list = """
 
   """
 
+const longest_diagram = """
+           6       2
+           | \\   / |
+   o   o---o---o---1
+         \\ | /   \\ |
+           3       o
+         / | \\     | \\
+   o---o---5---4---o---7---8
+                 \\
+                   o
+
+  8 moves, with touching lines of 4 dots
+
+  """
+
 fn with_tool(scene: fn()) {
   scenarios.run(main, autostart: false, files: [("row.json", row_record)], scene)
 }
@@ -247,5 +262,163 @@ test "a signal doesn't stop a hunt from saving its game on a slow disk" with sce
     expect hunt.exit_code() == 0
     expect hunt.stdout().ends_with("\n26 moves, with disjoint lines of 4 dots\n")
     expect run_command("show best") == CommandResult { stdout: hunt.stdout() }
+  })
+}
+
+// Runs a hunt on the dots of `small_puzzle`.
+fn small_hunt(options: Str) -> CommandResult {
+  write_file("start.txt", "oooo.\n....o\noo..o\n....o\n")
+  run_command("hunt --start start.txt --line 4 --playouts 3000 --searches 2 --seed 1 {options}")
+}
+
+// Two moves that leave no other. The longest game begins with the first of them.
+const dead_end_record = `{"length":2,`
+  + small_puzzle
+  + `,"moves":[`
+  + `{"dot":{"x":4,"y":0},"line":{"x":1,"y":0,"direction":"east"}},`
+  + `{"dot":{"x":4,"y":4},"line":{"x":4,"y":1,"direction":"south"}}]}`
+
+test "a hunt keeps a list's moves, though a longer game begins otherwise" with scenarios {
+  with_tool(() => {
+    write_file("mine.txt", "# played by hand\n\n  -1,0   on 2,0 to -1,0  # to the left\n")
+    result = small_hunt("--opening mine.txt --record best.json")
+    expect result.exit_code == 0 and result.stdout == """
+       1---o---o---o---o---2---3
+                           |
+                           o
+                           |
+           o   o           o
+                           |
+                           o
+
+      3 moves, with touching lines of 4 dots
+
+      """
+    expect result.stderr.contains("found a game of 3 moves")
+    expect run_command("moves best.json").stdout
+      == "1. -1,0 on -1,0 to 2,0\n2. 4,0 on 4,0 to 4,3\n3. 5,0 on 2,0 to 5,0\n"
+  })
+}
+
+test "a hunt improves a record's ending in place" with scenarios {
+  with_tool(() => {
+    write_file("best.json", dead_end_record)
+    result = small_hunt("--opening best.json --keep 1 --record best.json")
+    expect result.exit_code == 0 and result.stdout == longest_diagram
+    expect read_file("best.json") == longest_record
+  })
+}
+
+test "a longer record is drawn, even if it begins differently" with scenarios {
+  with_tool(() => {
+    write_file("best.json", longest_record)
+    write_file("mine.txt", "1. -1,0 on -1,0 to 2,0\n")
+    result = small_hunt("--opening mine.txt --record best.json")
+    expect result.exit_code == 0 and result.stdout == longest_diagram
+    expect read_file("best.json") == longest_record
+  })
+}
+
+test "the given game wins a tie with the hunt's own, and loses one to the record" with scenarios {
+  (move, diagram) = each(
+    ("1. -1,0 on -1,0 to 2,0\n", " 1---o---o---o\n"),
+    ("1. 3,0 on 0,0 to 3,0\n", " o---o---o---1\n"),
+  )
+
+  with_tool(() => {
+    write_file("dots", "ooo\n")
+    write_file("mine.txt", move)
+    hunt = "hunt --start dots --line 4 --playouts 3000 --searches 2 --seed 1"
+      + " --opening mine.txt --keep 0"
+    expect run_command(hunt).stdout == "{diagram}\n1 move, with touching lines of 4 dots\n"
+    expect run_command("{hunt} --disjoint --record row.json").stdout
+      == run_command("show row.json").stdout
+    expect run_command("moves row.json").stdout == "1. 3,0 on 0,0 to 3,0\n"
+  })
+}
+
+test "a hunt ends at once if the kept moves leave none, and still saves them" with scenarios {
+  with_tool(() => {
+    write_file("mine.txt", longest_list)
+    expect small_hunt("--opening mine.txt --record best.json") == CommandResult {
+      stdout: longest_diagram,
+      stderr: "the kept moves leave no move on the paper, so there's nothing to search\n",
+    }
+
+    expect read_file("best.json") == longest_record and read_file("mine.txt") == longest_list
+  })
+}
+
+test "an opening is a record if it begins with a brace, after any blanks or mark" with scenarios {
+  before = each("", " \t\r\n\n", "\u{feff}", "\u{feff}\r\n")
+  with_tool(() => {
+    write_file("mine", before + each(longest_record, longest_list, "# \{\n" + longest_list))
+    expect small_hunt("--opening mine").stdout == longest_diagram
+  })
+}
+
+// Returns how a hunt from this file is refused, having checked that it writes nothing.
+fn refusal(contents: Str, options: Str = "") -> CommandResult {
+  write_file("mine", contents)
+  result = small_hunt("--opening mine --record new.json {options}")
+  expect read_file("new.json") is none and read_file("mine") == contents
+  result
+}
+
+test "a bad game is refused, however few of its moves are kept" with scenarios {
+  keep = each("", "--keep 0", "--keep 1", "--keep 99")
+  with_tool(() => {
+    clashing =
+      "# the second move runs into the first\n1. 4,0 on 1,0 to 4,0\n" + "2. -1,0 on -1,0 to 2,0\n"
+    expect refusal(clashing, keep)
+      == failure(1, "mine: line 3: the move is illegal: its line runs into an earlier one")
+    expect refusal(longest_list.replace("8.", "9."), keep)
+      == failure(1, "mine: line 8: the move is numbered 9, but it's move 8")
+    expect refusal(longest_list.replace("to 6,2", "to 7,2"), keep)
+      == failure(1, "mine: line 8: the ends aren't those of a straight line of 4 dots")
+    expect refusal("[]", keep)
+      == failure(1, "mine: line 1: expected a move, such as 1. 4,0 on 0,0 to 4,0")
+
+    expect refusal(dead_end_record.replace("south", "east"), keep)
+      == failure(1, "mine: move 2 is illegal: its line passes through an empty point")
+    expect refusal(dead_end_record.replace(`"length":2`, `"length":3`), keep)
+      == failure(1, "mine: it states a length of 3, but lists 2")
+    expect refusal(dead_end_record, "{keep} --disjoint")
+      == failure(1, "mine: it's the record for other starting dots or rules")
+    expect refusal(dead_end_record[..50], keep).exit_code == 1
+  })
+}
+
+test "a missing opening, or a wrong --keep, is refused" with scenarios {
+  with_tool(() => {
+    expect refusal(dead_end_record, "--keep 3")
+      == failure(2, "--keep is 3, but the game has 2 moves")
+    expect refusal(dead_end_record, "--keep -1").exit_code == 2
+    expect small_hunt("--keep 0 --record new.json").exit_code == 2
+    expect small_hunt("--opening new.json --record new.json")
+      == failure(2, `"new.json": no such file or folder`)
+    expect read_file("new.json") is none
+  })
+}
+
+test "a move past the paper's edge can be given, but not kept" with scenarios {
+  with_tool(() => {
+    write_file("dots", "ooo{".".repeat(60)}o\n")
+    write_file("mine.txt", "1. -1,0 on -1,0 to 2,0\n")
+    hunt = "hunt --start dots --line 4 --playouts 3000 --searches 2 --seed 1"
+      + " --opening mine.txt --record best.json"
+    expect run_command(hunt) == failure(2, "move 1 leaves the 64 by 64 paper, so it can't be kept")
+    expect read_file("best.json") is none
+
+    expect run_command("{hunt} --keep 0").stdout.starts_with(" 1---o---o---o")
+    expect run_command("moves best.json").stdout == read_file("mine.txt")
+  })
+}
+
+test "a list can't be its own record" with scenarios {
+  with_tool(() => {
+    write_file("mine", longest_list)
+    result = small_hunt("--opening mine --record mine")
+    expect result.exit_code == 1 and result.stdout == "" and read_file("mine") == longest_list
   })
 }

@@ -72,6 +72,13 @@ pub fn Record.replay(self) -> Game {
   replayed
 }
 
+// Replays the record if it's for this puzzle. The game gets the starting dots in the puzzle's order
+// and not the file's, since that order decides which game a seed gives.
+pub fn Record.replay_for(self, puzzle: Puzzle) -> Game {
+  if @puzzle != puzzle { fail RecordError.other_puzzle }
+  Record { ..self, puzzle }.replay()
+}
+
 // Returns the game that should hold the record. On a tie, that's the one that already does. A
 // record that can't be replayed or compared is an error, since replacing it might lose a longer
 // game.

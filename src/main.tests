@@ -1,10 +1,12 @@
 // These tests run the real main on a simulated machine.
+import random
 import sim
 import unix { SignalKind }
 import server/scenarios {
   CommandResult, DiskFault, HostProcess, check_all_or_nothing, check_concurrent,
 }
 import server/scenarios { read_file, run_command, start_command, write_file }
+import ./helpers { cross, random_game }
 
 // One move on a row of three dots, which leaves no other.
 const row_record = `{"length":1,"puzzle":{"line_length":4,"lines_may_touch":false,"start":[`
@@ -420,5 +422,74 @@ test "a list can't be its own record" with scenarios {
     write_file("mine", longest_list)
     result = small_hunt("--opening mine --record mine")
     expect result.exit_code == 1 and result.stdout == "" and read_file("mine") == longest_list
+  })
+}
+
+fn saved_game(path: Str) -> Game {
+  Record.decode(read_file(path) else panic("no record")).replay()
+}
+
+test "a seed gives the same game from a list or a record, whatever order its dots are in" (
+  seed: Int,
+) with scenarios {
+  given = random_game(cross(5), seed, 4)
+  var dots = given.puzzle.start.keys(), rng = random.new(seed)
+  rng.shuffle(edit dots)
+  with_tool(() => {
+    write_file("record", Record { ..Record.of(given), puzzle: Puzzle(dots, 5, true) }.encode())
+    write_file("list", run_command("moves record").stdout)
+    hunt = "hunt --playouts 3 --searches 2 --seed {seed}"
+    from_list = run_command("{hunt} --opening list")
+    expect from_list.exit_code == 0 and run_command("{hunt} --opening record") == from_list
+    expect run_command("{hunt} --opening record --keep 0").stdout == run_command(hunt).stdout
+  })
+}
+
+// With one playout, the hunt's own game is often the shortest of the three.
+test "a hunt draws and saves the longest of the record, the given game and its own" (
+  seed: Int,
+  saved_length: u8,
+  count: u8,
+) with scenarios {
+  saved = random_game(cross(4, false), seed +% 1, saved_length % 32)
+  given = random_game(cross(4, false), seed, 35)
+  keep = Int(count) % (given.length() + 1)
+  with_tool(() => {
+    hunt = "hunt --line 4 --disjoint --playouts 1 --searches 1 --seed {seed}"
+    write_file("kept", listing.write(given)[..keep].join("\n"))
+    expect run_command("{hunt} --opening kept --record own").exit_code == 0
+    own = saved_game("own")
+    expect own.moves[..keep] == given.moves[..keep]
+
+    write_file("given", Record.of(given).encode())
+    write_file("best", Record.of(saved).encode())
+    result = run_command("{hunt} --opening given --keep {keep} --record best")
+    var expected = copy saved
+    if given.length() > expected.length() { expected = given }
+    if own.length() > expected.length() { expected = own }
+    expect saved_game("best").moves == expected.moves
+    expect result.exit_code == 0 and result.stdout == run_command("show best").stdout
+  })
+}
+
+// This lengthens the game of `Attempt.short`, in the file that it reads it from.
+const improving = "hunt --line 4 --disjoint --playouts 20 --searches 1 --seed 1"
+  + " --opening best --keep 5 --record best"
+
+test "whatever fails, a record that's improved in place is the old one or the new one"
+    with scenarios {
+  with_tool(() => {
+    expect run_command(Attempt.short.command()).exit_code == 0
+    check_all_or_nothing(improving, reads: ["show best"])
+  })
+}
+
+test "two hunts at once keep the longer of the games that they're given" with scenarios {
+  with_tool(() => {
+    write_file("start.txt", "oooo.\n....o\noo..o\n....o\n")
+    write_file("short", dead_end_record)
+    write_file("long", longest_list)
+    hunt = "hunt --start start.txt --line 4 --record best --opening"
+    check_concurrent("{hunt} short", "{hunt} long", reads: ["moves best"])
   })
 }

@@ -10,6 +10,20 @@ grep -x '4,095 moves, with touching lines of 2 dots' out
 grep 'The game could go on' out
 "$PROGRAM" show full.json | diff - out
 
+# That game is the longest opening that can be kept.
+"$PROGRAM" moves full.json > full.txt
+hunt --line 2 --opening full.txt --record copy.json
+cmp full.json copy.json
+hunt --line 2 --opening full.json --keep 4000 --playouts 5 --searches 2
+"$PROGRAM" show full.json | diff - out
+
+# The moves that aren't kept can go far past the paper.
+echo o > dot
+awk 'BEGIN { for (x = 1; x <= 20000; x++) print x ". " x ",0 on " x - 1 ",0 to " x ",0" }' > row.txt
+hunt --start dot --line 2 --opening row.txt --keep 32 --playouts 1 --searches 1 --record row.json
+grep -x '20,000 moves, with touching lines of 2 dots' out
+"$PROGRAM" moves row.json | diff - row.txt
+
 # The largest start, with one point in five empty, has thousands of moves open at once.
 awk 'BEGIN {
   for (y = 0; y < 64; y++) {

@@ -107,6 +107,8 @@ inline fn Player.sprint(
         playout.played,
         count,
       )
+    invariant playout.played.size == @opening.played.size + playout.length
+      and @opening.played.is_prefix_of(playout.played)
 
     spec before = playout
     @draws.top_up()

@@ -141,6 +141,7 @@ pub simd fn Sprinter.run(
   proved require first == end_of(earlier) and @is_up_to_date(options, earlier, played, first_count)
   claim identical(@sheet, old @sheet) and result.0 <= turns.size and result.1 <= max_options
   claim @is_up_to_date(options, earlier + turns[..result.0], played, result.1)
+  claim (old played).is_prefix_of(played) and played.size == (old played).size + result.0
 
   table = policy.keys
   var start: Size = first, count: Int = first_count
@@ -159,6 +160,7 @@ pub simd fn Sprinter.run(
     invariant identical(@sheet, old @sheet) and 0 < count <= max_options and guess != 0
     invariant recorded == earlier + turns[..index] and start == end_of(recorded)
     invariant @is_up_to_date(options, recorded, played, count)
+    invariant (old played).is_prefix_of(played) and played.size == (old played).size + index
     invariant mirror(front, back, options[start..start + count])
 
     spec (dots, allowed, options_before, ids) =

@@ -228,7 +228,13 @@ pub fn Board.line(self, id: LineId) -> Line {
 }
 
 // Returns the open move that draws this line, if there is one.
-pub fn Board.find(self, line: Line) -> LineId? { @moves.first_where(id => @line(id) == line) }
+pub fn Board.find(self, line: Line) -> LineId? {
+  claim (result is not none) == @sheet.is_open(line, @played)
+  claim if result is some(id) { @moves.has(id) and @sheet.line(id) == line }
+
+  proof sheet.every_line_has_an_id(@sheet, line)
+  @moves.first_where(id => @line(id) == line)
+}
 
 inline fn Board.empty_bit(self, id: LineId) -> Bit {
   proved require @moves.has(id)

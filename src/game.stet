@@ -176,7 +176,7 @@ pub fn Game.refusal(self, move: Move) -> Refusal? {
 }
 
 pub fn Game.play(edit self, move: Move) {
-  claim @puzzle == old @puzzle
+  claim identical(@puzzle, old @puzzle)
   claim @moves == if succeeds { old @moves + [move] } else { old @moves }
 
   // Every legal move is accepted, and no other.

@@ -78,6 +78,8 @@ pub type Hunt { opening: Opening, is_repeatable: Bool, agenda: Agenda, best: Fin
 
 pub fn Hunt.new(opening: Opening, plan: Plan, round_work: Int = work_per_round) -> Hunt {
   claim result.agenda.runner_count() == plan.searches and not result.is_finished()
+  claim identical(result.opening, opening)
+  claim every runner in result.agenda.ready { runner.search.starts_from(opening.board) }
 
   runners = List.filled_by(plan.searches, index => {
     rng = random.stream(plan.seed, index)
@@ -153,4 +155,8 @@ pub fn Hunt.playout_count(self) -> Int {
 
 pub fn Hunt.best_length(self) -> Size { @opening.kept.length() + @best.moves.size }
 
-pub fn Hunt.best_game(self) -> Game { @opening.continued(@best.moves) }
+pub fn Hunt.best_game(self) -> Game {
+  claim @opening.kept.moves.is_prefix_of(result.moves) and result.length() == @best_length()
+
+  @opening.continued(@best.moves)
+}

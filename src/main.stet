@@ -107,6 +107,13 @@ fn plan_hunt(options: HuntOptions) -> Plan {
 
 // A signal ends the hunt early, just as its time limit would.
 fn run_hunt(given: Game, start: Opening, options: HuntOptions, signals: SignalQueue) {
+  // The given game is never lost to a shorter one, and a hunt that succeeds has offered it.
+  claim before print_game(drawn) { drawn.length() >= given.length() }
+  claim before keep_record(_, offered) { offered.length() >= given.length() }
+  claim if succeeds {
+    keep_record(options.record, _) returned _ and print_game called
+  }
+
   // Even if the game is empty, this finds out whether the record can be used, before time is spent.
   var best = keep_record(options.record, given)
   if options.opening is not none and start.board.moves.is_empty() {
@@ -126,6 +133,8 @@ fn run_hunt(given: Game, start: Opening, options: HuntOptions, signals: SignalQu
   var hunt = Hunt(start, plan), found_length = start.kept.length()
   started = Clock.monotonic()
   loop {
+    invariant best.length() >= given.length()
+
     hunt.run_awhile(cores.count())
     elapsed = Clock.monotonic() - started
     is_signaled = signals.next(wait: 0s) is not none or tasks.is_canceled()
@@ -137,7 +146,7 @@ fn run_hunt(given: Game, start: Opening, options: HuntOptions, signals: SignalQu
       report_progress(elapsed, "found a game of {count_moves(found_length)}")
     }
 
-    is_better = found_length > best.length()
+    is_better = hunt.best_length() > best.length()
     if is_better { best = hunt.best_game() }
 
     // The file may have changed since the last save, so a hunt always ends with one.
@@ -159,6 +168,8 @@ fn run_hunt(given: Game, start: Opening, options: HuntOptions, signals: SignalQu
 
 // Returns the longer of this game and the saved one, if there's a record file.
 fn keep_record(file: cli.File?, found: Game) -> Game {
+  claim if succeeds { result.length() >= found.length() }
+
   path = file?.path() else return found
 
   // A save goes on after a signal, but gives up if a lock or the disk holds it up for too long.

@@ -56,14 +56,14 @@ pub fn Record.decode(contents: [u8]) -> Record {
 }
 
 pub fn Record.replay(self) -> Game {
-  claim if succeeds { result.puzzle == @puzzle and result.moves == @moves }
+  claim if succeeds { identical(result.puzzle, @puzzle) and result.moves == @moves }
   claim succeeds == @is_true()
 
   if @moves.size != @length { fail RecordError.wrong_length(@length, @moves.size) }
 
   var replayed = Game(@puzzle)
   for index, move in @moves {
-    invariant replayed.puzzle == @puzzle and replayed.moves == @moves[..index]
+    invariant identical(replayed.puzzle, @puzzle) and replayed.moves == @moves[..index]
 
     proof game.prefix_is_legal(@puzzle, @moves, index + 1)
     replayed.play(move) catch refusal { fail RecordError.illegal_move(index + 1, refusal) }
@@ -75,6 +75,9 @@ pub fn Record.replay(self) -> Game {
 // Replays the record if it's for this puzzle. The game gets the starting dots in the puzzle's order
 // and not the file's, since that order decides which game a seed gives.
 pub fn Record.replay_for(self, puzzle: Puzzle) -> Game {
+  claim if succeeds { identical(result.puzzle, puzzle) and result.moves == @moves }
+  claim succeeds == (@puzzle == puzzle and @is_true())
+
   if @puzzle != puzzle { fail RecordError.other_puzzle }
   Record { ..self, puzzle }.replay()
 }
@@ -114,6 +117,7 @@ pub fn offer(path: Path, found: Game) -> Game {
   claim never uses files except [io.update]
   claim io.update.calls.size == 1
   claim before io.update(updated, _, _, _) { updated == path }
+  claim if succeeds { result.length() >= found.length() }
 
   var best = copy found
   io.update(path, contents => {

@@ -30,7 +30,11 @@ pub type Search {
   pub readonly playout_count: Int,
 }
 
+pub spec fn Search.starts_from(self, opening: Board) -> Bool { identical(@player.opening, opening) }
+
 pub fn Search.new(opening: Board, levels: LevelCount, iterations: Iterations, rng: Rng) -> Search {
+  claim result.starts_from(opening)
+
   Search {
     iterations,
     player: Player(opening, rng),
@@ -49,6 +53,8 @@ pub fn Search.new(opening: Board, levels: LevelCount, iterations: Iterations, rn
 
 // Runs one playout, and learns from it. Returns a measure of the work that this took.
 pub fn Search.step(edit self) -> Int {
+  claim @starts_from(old @player.opening)
+
   @player.play(@policy, edit @latest)
   @playout_count += 1
   if @latest.length > @best_moves.size { @best_moves = @latest.moves() }

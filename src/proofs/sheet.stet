@@ -163,7 +163,7 @@ pub proof fn play_keeps_picture(
   }
 }
 
-proof fn every_line_has_an_id(sheet: Sheet, line: Line) {
+pub proof fn every_line_has_an_id(sheet: Sheet, line: Line) {
   claim if sheet.has_room(line) {
     any id: LineId { sheet.line(id) == line }
   }

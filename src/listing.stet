@@ -1,5 +1,7 @@
 // A game as a list that people read and write, with a line such as `1. 4,0 on 1,0 to 4,0` for each
 // move: its number, its new dot, and its line's ends.
+part proofs/listing
+
 import ./game { Direction, Game, Line, Move, Refusal }
 import ./puzzle { LineLength, Point, Puzzle }
 
@@ -24,7 +26,42 @@ pub ListError is Shown {
   }
 }
 
+// The whole list for these moves, as it's printed.
+pub spec fn list_text(moves: [Move], line_length: LineLength) -> [u8] {
+  last = moves.last() else return []
+  list_text(moves[..moves.size - 1], line_length) + move_text(moves.size, last, line_length) + "\n"
+}
+
+pub spec fn move_text(number: Int, move: Move, line_length: LineLength) -> [u8] {
+  opaque
+
+  spaced(move_words(number, move, line_length))
+}
+
+spec fn move_words(number: Int, move: Move, line_length: LineLength) -> [[u8]] {
+  (line, steps) = (move.line, line_length - 1)
+  [
+    signed_decimal(number) + ".",
+    point_text(move.dot.x, move.dot.y),
+    "on".bytes,
+    point_text(line.x, line.y),
+    "to".bytes,
+    point_text(line.x + steps * line.direction.across(), line.y + steps * line.direction.down()),
+  ]
+}
+
+spec fn point_text(x: Int, y: Int) -> [u8] { signed_decimal(x) + "," + signed_decimal(y) }
+
+spec fn spaced(words: [[u8]]) -> [u8] {
+  first = words.first() else return []
+  if words.size == 1 { first } else { first + " " + spaced(words[1..]) }
+}
+
 pub fn write(played: Game) -> List<Text> {
+  claim result.size == played.length() and every index, line in result {
+    line.bytes == move_text(index + 1, played.moves[index], played.puzzle.line_length)
+  }
+
   List.filled_by(played.length(), index => {
     write_move(index + 1, played.moves[index], played.puzzle.line_length)
   })
@@ -32,17 +69,55 @@ pub fn write(played: Game) -> List<Text> {
 
 // A Line starts at its left end, or at its upper one if it's vertical.
 fn write_move(number: Int, move: Move, line_length: LineLength) -> Text {
+  claim result.bytes == move_text(number, move, line_length) by {
+    unfold spaced(move_words(number, move, line_length)) 6
+  }
+
   (first, last) = (move.line.point(0), move.line.point(line_length - 1))
   "{number}. {write_point(move.dot)} on {write_point(first)} to {write_point(last)}"
 }
 
 fn write_point(point: Point) -> Text { "{point.x},{point.y}" }
 
+pub spec fn is_list_of(contents: [u8], puzzle: Puzzle, moves: [Move]) -> Bool {
+  game.is_legal(puzzle, moves) and contents == list_text(moves, puzzle.line_length)
+}
+
 // Each move is played before the next is read, so a failure names the first line that's wrong. The
 // list is taken as bytes, since a comment may be in any encoding.
 pub fn read(puzzle: Puzzle, contents: [u8]) -> Game {
+  claim if succeeds { identical(result.puzzle, puzzle) }
+
+  // The list for any legal game reads back as that game.
+  claim every moves: List<Move> {
+    if is_list_of(contents, puzzle, moves) { succeeds and result.moves == moves }
+  }
+
+  prove every moves: List<Move> {
+    if is_list_of(contents, puzzle, moves) {
+      contents.line_list() == lines_of(moves, puzzle.line_length)
+    }
+  } by {
+    lines_read_back(moves, puzzle.line_length, [])
+  }
+
   var played = Game(puzzle)
   for index, line in contents.lines() {
+    invariant identical(played.puzzle, puzzle)
+    invariant every moves: List<Move> {
+      if is_list_of(contents, puzzle, moves) { played.moves == moves[..index] }
+    }
+
+    prove every moves: List<Move> {
+      if is_list_of(contents, puzzle, moves) {
+        line == move_text(index + 1, moves[index], puzzle.line_length)
+          and played.moves + [moves[index]] == moves[..index + 1]
+          and game.is_legal(puzzle, played.moves + [moves[index]])
+      }
+    } by {
+      game.prefix_is_legal(puzzle, moves, index + 1)
+    }
+
     play_line(edit played, line) catch problem {
       fail ListError { line_number: index + 1, problem }
     }
@@ -52,6 +127,24 @@ pub fn read(puzzle: Puzzle, contents: [u8]) -> Game {
 }
 
 fn play_line(edit played: Game, line: [u8]) {
+  spec number = old played.moves.size + 1
+  spec line_length = old played.puzzle.line_length
+  claim identical(played.puzzle, old played.puzzle)
+  claim every move: Move {
+    if line == move_text(number, move, line_length)
+        and game.is_legal(played.puzzle, old played.moves + [move]) {
+      succeeds and played.moves == old played.moves + [move]
+    }
+  }
+
+  prove every move: Move {
+    if line == move_text(number, move, line_length) {
+      line.cut('#').0.word_list() == move_words(number, move, line_length)
+    }
+  } by {
+    move_reads_back(number, move, line_length)
+  }
+
   words = line.cut('#').0.words().list()
   if words.is_empty() { return }
   move = read_move(words, played.length() + 1, played.puzzle.line_length)
@@ -59,6 +152,11 @@ fn play_line(edit played: Game, line: [u8]) {
 }
 
 fn read_move(words: [[u8]], number: Int, line_length: LineLength) -> Move {
+  claim every move: Move {
+    if words == move_words(number, move, line_length) { succeeds and result == move }
+  }
+
+  proof int_reads_back(number, 0)
   label = words[0].strip_suffix(".")
   [dot, "on", one_end, "to", other_end] =
     words[if label is none { 0 } else { 1 }..] else fail Problem.malformed
@@ -75,11 +173,39 @@ fn read_move(words: [[u8]], number: Int, line_length: LineLength) -> Move {
 }
 
 fn read_point(word: [u8]) -> Point {
+  claim every point: Point {
+    if word == point_text(point.x, point.y) { succeeds and result == point }
+  }
+
+  prove every point: Point {
+    if word == point_text(point.x, point.y) {
+      word.cut(',').0 == signed_decimal(point.x)
+        and word.cut(',').1 == some(signed_decimal(point.y))
+        and parsed_int(signed_decimal(point.x)) == point.x
+        and parsed_int(signed_decimal(point.y)) == point.y
+    }
+  } by {
+    number_is_word(point.x)
+    cut_join(signed_decimal(point.x), ',', signed_decimal(point.y))
+    int_reads_back(point.x, 0)
+    int_reads_back(point.y, 0)
+  }
+
   (x, some(y)) = word.cut(',') else fail Problem.malformed
   Point { x: x.to_int() else fail Problem.malformed, y: y.to_int() else fail Problem.malformed }
 }
 
+spec fn has_ends(line: Line, line_length: LineLength, a: Point, b: Point) -> Bool {
+  (line.point(0) == a and line.point(line_length - 1) == b)
+    or (line.point(0) == b and line.point(line_length - 1) == a)
+}
+
 fn line_between(a: Point, b: Point, line_length: LineLength) -> Line {
+  claim if succeeds { has_ends(result, line_length, a, b) }
+  claim every line: Line {
+    if has_ends(line, line_length, a, b) { succeeds and result == line }
+  }
+
   (first, last) = if (a.x, a.y) <= (b.x, b.y) { (a, b) } else { (b, a) }
 
   // No game reaches a point that's too far away for a Line to hold.

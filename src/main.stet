@@ -8,7 +8,7 @@ import sockets { SignalQueue }
 import system
 import tasks
 import ./diagram
-import ./game { Game }
+import ./game { Game, Move }
 import ./hunt { Hunt, Plan, PlayoutLimit, SearchCount }
 import ./listing
 import ./opening { Opening }
@@ -78,6 +78,19 @@ fn read_given_game(options: HuntOptions) -> Game {
 }
 
 fn parse_game(chosen: Puzzle, contents: [u8]) -> Game {
+  claim if succeeds { identical(result.puzzle, chosen) }
+
+  // What `moves` prints reads back as the same game.
+  claim every moves: List<Move> {
+    if listing.is_list_of(contents, chosen, moves) { succeeds and result.moves == moves }
+  }
+
+  prove every moves: List<Move> {
+    if listing.is_list_of(contents, chosen, moves) { contents.size == 0 or contents[0] == '1' }
+  } by {
+    listing.list_begins_with_one(moves, chosen.line_length)
+  }
+
   unmarked = contents.strip_prefix(byte_order_mark) else contents
   if unmarked.trim_start().starts_with("\{") {
     Record.decode(contents).replay_for(chosen)
@@ -195,7 +208,13 @@ fn read_record(path: Path) -> Game {
 }
 
 fn print_moves(played: Game) {
-  for line in listing.write(played) { Console.print(line) }
+  claim io.printed() == listing.list_text(played.moves, played.puzzle.line_length)
+
+  for index, line in listing.write(played) {
+    invariant io.printed() == listing.list_text(played.moves[..index], played.puzzle.line_length)
+
+    Console.print(line)
+  }
 }
 
 fn print_game(played: Game) {

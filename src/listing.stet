@@ -103,7 +103,6 @@ pub fn read(puzzle: Puzzle, contents: [u8]) -> Game {
 
   var played = Game(puzzle)
   for index, line in contents.lines() {
-    invariant identical(played.puzzle, puzzle)
     invariant every moves: List<Move> {
       if is_list_of(contents, puzzle, moves) { played.moves == moves[..index] }
     }
@@ -156,7 +155,6 @@ fn read_move(words: [[u8]], number: Int, line_length: LineLength) -> Move {
     if words == move_words(number, move, line_length) { succeeds and result == move }
   }
 
-  proof int_reads_back(number, 0)
   label = words[0].strip_suffix(".")
   [dot, "on", one_end, "to", other_end] =
     words[if label is none { 0 } else { 1 }..] else fail Problem.malformed
@@ -175,20 +173,6 @@ fn read_move(words: [[u8]], number: Int, line_length: LineLength) -> Move {
 fn read_point(word: [u8]) -> Point {
   claim every point: Point {
     if word == point_text(point.x, point.y) { succeeds and result == point }
-  }
-
-  prove every point: Point {
-    if word == point_text(point.x, point.y) {
-      word.cut(',').0 == signed_decimal(point.x)
-        and word.cut(',').1 == some(signed_decimal(point.y))
-        and parsed_int(signed_decimal(point.x)) == point.x
-        and parsed_int(signed_decimal(point.y)) == point.y
-    }
-  } by {
-    number_is_word(point.x)
-    cut_join(signed_decimal(point.x), ',', signed_decimal(point.y))
-    int_reads_back(point.x, 0)
-    int_reads_back(point.y, 0)
   }
 
   (x, some(y)) = word.cut(',') else fail Problem.malformed

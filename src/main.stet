@@ -146,6 +146,7 @@ fn run_hunt(given: Game, start: Opening, options: HuntOptions, signals: SignalQu
   var hunt = Hunt(start, plan), found_length = start.kept.length()
   started = Clock.monotonic()
   loop {
+    // Only a longer game ever takes the place of the best one.
     invariant best.length() >= given.length()
 
     hunt.run_awhile(cores.count())

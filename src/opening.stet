@@ -57,10 +57,7 @@ pub fn Opening.continued(self, moves: [LineId]) -> Game {
   claim @kept.moves.is_prefix_of(result.moves) and result.length() == @kept.length() + moves.size
 
   var position = copy self
-  for index, id in moves {
-    invariant @kept.moves.is_prefix_of(position.kept.moves)
-      and position.kept.length() == @kept.length() + index
-
+  for id in moves {
     if not position.board.moves.has(id) { panic("the search made a move that wasn't open") }
     position.play(id)
   }

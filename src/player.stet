@@ -100,6 +100,8 @@ inline fn Player.sprint(
     invariant identical(@opening, old @opening)
       and identical(sprinter.sheet, @opening.sheet)
       and identical(@board, old @board)
+
+    // The sprinter has the position, and the board is left behind until the sprint ends.
     invariant playout.length <= playout.turns.size
       and sprinter.is_up_to_date(
         playout.options,

@@ -1,7 +1,8 @@
 # Notes
 
 ## Open questions
-There are none.
+- Should `--found` ever replace a record? The ticket says that an existing FILE is replaced, but rule 5
+  says that a record is never lost. Rule 5 wins for now, so such a FILE is refused with 2.
 
 ## Rules that must always hold
 1. Every move adds exactly one new dot, and its line runs through that dot and through dots that
@@ -18,6 +19,9 @@ There are none.
    no other.
 8. A hunt never draws or leaves as its record a game shorter than the one I gave it.
 9. What `moves` prints reads back as the same game.
+10. Given back as an `--opening`, the `--found` file is the longest game that the search played.
+11. A killed hunt never leaves half a list in the `--found` file.
+12. A seed draws the same game with `--found` as without it.
 
 ## Other rules
 - A record belongs to one puzzle: the same starting dots, line length and touching rule. Blank margins
@@ -52,3 +56,14 @@ There are none.
 - A file that's both `--opening` and `--record` has to be a record. A list is refused, and left alone.
 - A hunt ends at once if it has an `--opening` whose kept moves leave no move on the paper, even with
   `--keep 0`.
+- `--found` can't name the hunt's `--record` or `--start`, a pipe or a device, or any file that would
+  count as a record if it were an opening, even a damaged one. It may name a list that's the `--opening`.
+- The `--found` file is checked after the opening and `--keep`, and before the record. If a record is
+  put there during the hunt, it's left alone, and the hunt exits with 2.
+- Of its own equally long games, a hunt writes to `--found` the one that it would draw. Without
+  `--playouts`, that's the first that it reported.
+- A hunt saves its record, then writes `--found`, and then draws. One that stops because a better game
+  couldn't be saved still writes `--found`. If that fails too, it says both, and exits as for the record.
+- Writing `--found` waits as a save does, and gives up within 5 s of a signal, or of the record's save
+  if that ends later. The hunt then draws its game, and exits with 2 and not by the signal.
+- Of hunts that share a `--found` file, the last to end leaves its game there.

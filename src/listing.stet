@@ -67,6 +67,12 @@ pub fn write(played: Game) -> List<Text> {
   })
 }
 
+pub fn write_all(played: Game) -> List<u8> {
+  var contents = List<u8>()
+  for line in write(played) { contents.extend("{line}\n") }
+  contents
+}
+
 // A Line starts at its left end, or at its upper one if it's vertical.
 fn write_move(number: Int, move: Move, line_length: LineLength) -> Text {
   claim result.bytes == move_text(number, move, line_length) by {

@@ -15,15 +15,15 @@ import ./opening { Opening }
 import ./puzzle { LineLength, Puzzle }
 import ./record { Record }
 import ./search { Iterations, LevelCount }
+import ./try_file
 
 const default_time = 10s
-const byte_order_mark = "\u{feff}"
 
 // After a signal, a save gives up in 5 s, so this leaves time to draw its game.
 const time_to_stop = 10s
 
-// Nothing can write a file without first comparing its game with the one that's there.
-claim never uses files except [files.read, record.offer]
+// Nothing can write a file without first looking for a record in it.
+claim never uses files except [files.read, record.offer, try_file.save]
 
 // Hunts for long games of Morpion Solitaire.
 data Options { command: Command }
@@ -40,6 +40,7 @@ data HuntOptions {
   opening: cli.File?,  // hunt on from this game: a record, or a list as `moves` prints it
   keep: Size?,  // keep only the first N moves of that game; all of them by default
   record: cli.File?,  // keep the longest game in this file, from one hunt to the next
+  found: cli.File?,  // list this hunt's own longest game in this file, even if it beats nothing
   time: Duration?,  // stop after this long, as in 90s or 2h; 10s unless --playouts is given
   playouts: PlayoutLimit?,  // stop each search after N random games
   levels: LevelCount = 4,  // how deeply the search is nested
@@ -91,11 +92,10 @@ fn parse_game(chosen: Puzzle, contents: [u8]) -> Game {
     listing.list_begins_with_one(moves, chosen.line_length)
   }
 
-  unmarked = contents.strip_prefix(byte_order_mark) else contents
-  if unmarked.trim_start().starts_with("\{") {
+  if record.looks_like_record(contents) {
     Record.decode(contents).replay_for(chosen)
   } else {
-    listing.read(chosen, unmarked)
+    listing.read(chosen, record.without_mark(contents))
   }
 }
 
@@ -118,8 +118,8 @@ fn plan_hunt(options: HuntOptions) -> Plan {
   }
 }
 
-// A signal ends the hunt early, just as its time limit would.
-fn run_hunt(given: Game, start: Opening, options: HuntOptions, signals: SignalQueue) {
+// A signal ends the hunt early, just as its time limit would. Returns the exit code.
+fn run_hunt(given: Game, start: Opening, options: HuntOptions, signals: SignalQueue) -> u8 {
   // The given game is never lost to a shorter one, and a hunt that succeeds has offered it.
   claim before print_game(drawn) { drawn.length() >= given.length() }
   claim before keep_record(_, offered) { offered.length() >= given.length() }
@@ -131,8 +131,7 @@ fn run_hunt(given: Game, start: Opening, options: HuntOptions, signals: SignalQu
   var best = keep_record(options.record, given)
   if options.opening is not none and start.board.moves.is_empty() {
     io.print_error("the kept moves leave no move on the paper, so there's nothing to search")
-    print_game(best)
-    return
+    return end_hunt(best, start.kept, options.found)
   }
 
   if best.length() > 0 {
@@ -143,7 +142,7 @@ fn run_hunt(given: Game, start: Opening, options: HuntOptions, signals: SignalQu
   time_limit = options.time else if options.playouts is none { default_time } else { forever }
   io.print_error("hunting with --seed {plan.seed} --searches {plan.searches}")
 
-  var hunt = Hunt(start, plan), found_length = start.kept.length()
+  var hunt = Hunt(start, plan), found = copy start.kept
   started = Clock.monotonic()
   loop {
     // Only a longer game ever takes the place of the best one.
@@ -155,18 +154,22 @@ fn run_hunt(given: Game, start: Opening, options: HuntOptions, signals: SignalQu
     is_over = hunt.is_finished() or elapsed >= time_limit or is_signaled
     if is_over { hunt.stop() }
 
-    if hunt.best_length() > found_length {
-      found_length = hunt.best_length()
-      report_progress(elapsed, "found a game of {count_moves(found_length)}")
+    if hunt.best_length() > found.length() {
+      found = hunt.best_game()
+      report_progress(elapsed, "found a game of {count_moves(found.length())}")
     }
 
-    is_better = hunt.best_length() > best.length()
-    if is_better { best = hunt.best_game() }
+    is_better = found.length() > best.length()
+    if is_better { best = found }
 
     // The file may have changed since the last save, so a hunt always ends with one.
     if is_better or is_over {
       best = keep_record(options.record, best) catch failure {
-        print_game(best)  // It couldn't be saved, so this may be its only copy.
+        hunt.stop()
+        if hunt.best_length() > found.length() { found = hunt.best_game() }
+
+        // The game couldn't be saved, so these may be its only copies.
+        _ = end_hunt(best, found, options.found)
         fail failure
       }
     }
@@ -177,7 +180,30 @@ fn run_hunt(given: Game, start: Opening, options: HuntOptions, signals: SignalQu
     }
   }
 
+  end_hunt(best, found, options.found)
+}
+
+// The try is written first, since a print can get stuck. If that goes wrong, this returns an exit
+// code and doesn't fail, since a hunt that fails after a signal dies by that signal.
+fn end_hunt(best: Game, found: Game, file: cli.File?) -> u8 {
+  keep_try(file, found) catch failure {
+    print_game(best)
+    return report(failure)
+  }
+
   print_game(best)
+  0
+}
+
+fn keep_try(file: cli.File?, found: Game) {
+  path = file?.path() else return
+  as_cleanup(() => cores.without_blocking(() => try_file.save(path, found))) catch e {
+    fail Failure.cannot_run(match e {
+      try_file.HoldsRecord(_) => "{path.display()}: it's a record, so --found can't replace it"
+      io.Error(problem) => "{problem}"
+      cores.Interrupted(_) => "{path.display()}: gave up waiting to save it"
+    })
+  }
 }
 
 // Returns the longer of this game and the saved one, if there's a record file.
@@ -232,34 +258,39 @@ fn print_game(played: Game) {
 
 // `until_signal` ends work that's stuck in a wait or a print. The queue is for a script's `&`,
 // which starts a program with SIGINT ignored, so that `until_signal` wouldn't hear it.
-fn with_stop_signals<E>(work: fn(SignalQueue) fails E) {
-  _ = sockets.until_signal(
+fn with_stop_signals<E>(work: fn(SignalQueue) -> u8 fails E) -> u8 {
+  (exit_code, _) = sockets.until_signal(
     [:int, :term],
     time_to_stop,
     () => sockets.receive_signals([:int, :term], work),
   )
+
+  exit_code
 }
 
-fn run(command: Command) {
+fn run(command: Command) -> u8 {
   match command {
     :hunt(options) => {
       given = read_given_game(options)
       start = keep_moves(given, options.keep)
-      with_stop_signals(signals => run_hunt(given, start, options, signals))
+      return with_stop_signals(signals => run_hunt(given, start, options, signals))
     }
     :show(file) => print_game(read_record(file.path()))
     :moves(file) => print_moves(read_record(file.path()))
+  }
+
+  0
+}
+
+// Returns the exit code.
+fn report(failure: Failure) -> u8 {
+  match failure {
+    :bad_game(message) => io.report(1, "morpion: {system.unquoted_line(message)}")
+    :cannot_run(message) => io.report(2, "morpion: {system.unquoted_line(message)}")
   }
 }
 
 fn main() -> u8 {
   options = cli.read<Options>("morpion") catch e { return cli.report(e) }
-  run(options.command) catch failure {
-    return match failure {
-      :bad_game(message) => io.report(1, "morpion: {system.unquoted_line(message)}")
-      :cannot_run(message) => io.report(2, "morpion: {system.unquoted_line(message)}")
-    }
-  }
-
-  0
+  run(options.command) catch failure { report(failure) }
 }

@@ -4,6 +4,8 @@ import json { Json }
 import ./game { Game, Move, Refusal }
 import ./puzzle { Puzzle }
 
+const byte_order_mark = "\u{feff}"
+
 pub data Record { length: Size, puzzle: Puzzle, moves: List<Move> }
 
 pub Record is Json { is_saved = true }
@@ -39,6 +41,13 @@ spec fn holds(contents: [u8], record: Record) -> Bool {
 
 // Whether the record replays legally to the length that it states.
 spec fn Record.is_true(self) -> Bool { @length == @moves.size and game.is_legal(@puzzle, @moves) }
+
+pub fn without_mark(contents: [u8]) -> [u8] { contents.strip_prefix(byte_order_mark) else contents }
+
+// Tells a record, even a damaged one, from a list of moves.
+pub fn looks_like_record(contents: [u8]) -> Bool {
+  without_mark(contents).trim_start().starts_with("\{")
+}
 
 pub fn Record.encode(self) -> List<u8> {
   claim holds(result, self)

@@ -1,0 +1,21 @@
+// The file that keeps a try, which is the longest game that one hunt's own search played.
+import io
+import ./game { Game }
+import ./listing
+import ./record
+
+pub data HoldsRecord {}
+
+// Replaces the file with the game's list, all at once. It's read first, under the lock that a
+// record's saves take, since another hunt may be keeping its record there.
+pub fn save(path: Path, found: Game) {
+  io.update(path, contents => {
+    refuse_record(contents)
+    listing.write_all(found)
+  })
+}
+
+// A damaged record is kept too, since it may still be mended.
+fn refuse_record(contents: [u8]?) {
+  if contents is some(bytes) and record.looks_like_record(bytes) { fail HoldsRecord {} }
+}

@@ -23,7 +23,7 @@ const default_time = 10s
 const time_to_stop = 10s
 
 // Nothing can write a file without first looking for a record in it.
-claim never uses files except [files.read, record.offer, try_file.save]
+claim never uses files except [files.read, record.offer, try_file.check, try_file.save]
 
 // Hunts for long games of Morpion Solitaire.
 data Options { command: Command }
@@ -127,6 +127,8 @@ fn run_hunt(given: Game, start: Opening, options: HuntOptions, signals: SignalQu
     keep_record(options.record, _) returned _ and print_game called
   }
 
+  check_try_file(options)
+
   // Even if the game is empty, this finds out whether the record can be used, before time is spent.
   var best = keep_record(options.record, given)
   if options.opening is not none and start.board.moves.is_empty() {
@@ -195,10 +197,35 @@ fn end_hunt(best: Game, found: Game, file: cli.File?) -> u8 {
   0
 }
 
+fn check_try_file(options: HuntOptions) {
+  path = options.found?.path() else return
+  with_try_file(path, () => {
+    refuse_same_file(path, options.record, "--record")
+    refuse_same_file(path, options.start, "--start")
+    try_file.check(path)
+  })
+}
+
+// Neither file has to exist yet.
+fn refuse_same_file(path: Path, file: cli.File?, option: Str) {
+  other = file?.path() else return
+  if io.is_within(path, other) and io.is_within(other, path) {
+    fail Failure.cannot_run("{path.display()}: --found and {option} can't be the same file")
+  }
+}
+
 fn keep_try(file: cli.File?, found: Game) {
   path = file?.path() else return
-  as_cleanup(() => cores.without_blocking(() => try_file.save(path, found))) catch e {
+  with_try_file(path, () => try_file.save(path, found))
+}
+
+fn with_try_file(
+  path: Path,
+  work: concurrent fn() fails Failure | try_file.HoldsRecord | io.Error,
+) {
+  as_cleanup(() => cores.without_blocking(work)) catch e {
     fail Failure.cannot_run(match e {
+      Failure(failure) => fail failure
       try_file.HoldsRecord(_) => "{path.display()}: it's a record, so --found can't replace it"
       io.Error(problem) => "{problem}"
       cores.Interrupted(_) => "{path.display()}: gave up waiting to save it"

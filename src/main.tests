@@ -1,11 +1,12 @@
 // These tests run the real main on a simulated machine.
+import file_details
 import random
 import sim
 import unix { SignalKind }
 import server/scenarios {
   CommandResult, DiskFault, HostProcess, check_all_or_nothing, check_concurrent,
 }
-import server/scenarios { read_file, run_command, start_command, write_file }
+import server/scenarios { main_host, read_file, run_command, start_command, write_file }
 import ./helpers { cross, random_game }
 
 // One move on a row of three dots, which leaves no other.
@@ -619,7 +620,71 @@ test "a try never replaces a record, even a damaged one" with scenarios {
   contents = each(longest_record, row_record, "\u{feff}\n {longest_record}", longest_record[..50])
   with_tool(() => {
     write_file("best.json", contents)
-    result = small_hunt("--found best.json")
-    expect result.exit_code == 2 and read_file("best.json") == contents
+    expect small_hunt("--found best.json")
+      == failure(2, "best.json: it's a record, so --found can't replace it")
+    expect read_file("best.json") == contents
+  })
+}
+
+fn set_mode(path: Path, mode: Int) {
+  main_host().edit_disk((edit disk) => {
+    with Fs, Disk, FileInfo, FileControl = edit disk {
+      file_details.chmod(path, mode) catch e { panic("{e}") }
+    }
+  })
+}
+
+test "a file that can't take a try is refused, before anything is searched or saved"
+    with scenarios {
+  (path, reason) = each(
+    ("nowhere/try.txt", "no such file or folder"),
+    ("tries", "it's a folder"),
+    ("tries/old/try.txt", "it isn't a folder"),
+    ("tries/old", "access is denied"),
+    ("locked/try.txt", "access is denied"),
+  )
+
+  with_tool(() => {
+    write_file("tries/old", longest_list)
+    write_file("locked/other", "")
+    set_mode("tries/old", 0o444)
+    set_mode("locked", 0o555)
+
+    result = small_hunt("--record new.json --found {path}")
+    expect result == failure(2, "\"{path}\": {reason}")
+    expect read_file("new.json") is none and read_file("tries/old") == longest_list
+  })
+}
+
+test "a try can't go in the hunt's record or its start, however they're spelled" with scenarios {
+  before = each("", "./")
+  with_tool(() => {
+    if each(false, true) { write_file("best", dead_end_record) }
+    saved = read_file("best")
+    expect small_hunt("--record best --found {before}best")
+      == failure(2, "{before}best: --found and --record can't be the same file")
+    expect small_hunt("--record best --found {before}start.txt")
+      == failure(2, "{before}start.txt: --found and --start can't be the same file")
+    expect read_file("best") == saved and read_file("start.txt") == "oooo.\n....o\noo..o\n....o\n"
+  })
+}
+
+test "a hunt that's refused neither changes nor creates its try" with scenarios {
+  (options, exit_code) = each(
+    ("--levels 0", 2),
+    ("--opening gone", 2),
+    ("--opening row.json", 1),
+    ("--opening mine --keep 9", 2),
+    ("--record row.json", 1),
+    ("--record nowhere/best", 2),
+    ("--opening mine --record row.json", 1),
+  )
+
+  with_tool(() => {
+    write_file("mine", longest_list)
+    if each(false, true) { write_file("try", three_moves_list) }
+    before = read_file("try")
+    result = small_hunt("{options} --found try")
+    expect result.exit_code == exit_code and result.stdout == "" and read_file("try") == before
   })
 }

@@ -6,6 +6,20 @@ import ./record
 
 pub data HoldsRecord {}
 
+// Abandons a write, so that nothing is changed.
+data Rehearsed {}
+
+// Fails if a save would, as far as can be told without changing or creating the file.
+pub fn check(path: Path) {
+  io.update(path, contents => {
+    refuse_record(contents)
+    fail Rehearsed {}
+  }) catch Rehearsed(_) {}
+
+  // An update only finds that the file is read-only once it has something to write.
+  io.save_with(path, _ => fail Rehearsed {}) catch Rehearsed(_) {}
+}
+
 // Replaces the file with the game's list, all at once. It's read first, under the lock that a
 // record's saves take, since another hunt may be keeping its record there.
 pub fn save(path: Path, found: Game) {

@@ -688,3 +688,34 @@ test "a hunt that's refused neither changes nor creates its try" with scenarios 
     expect result.exit_code == exit_code and result.stdout == "" and read_file("try") == before
   })
 }
+
+test "whatever fails, a try is the old list or the new one" with scenarios {
+  with_tool(() => {
+    if each(false, true) { write_file("try", longest_list) }
+    check_all_or_nothing("hunt --line 4 --disjoint --playouts 1 --searches 1 --seed 1 --found try")
+  })
+}
+
+test "two hunts at once leave one of their tries" with scenarios {
+  with_tool(() => {
+    hunt = "hunt --line 4 --disjoint --playouts 1 --searches 1 --found try --seed"
+    check_concurrent("{hunt} {Attempt.long.seed}", "{hunt} {Attempt.short.seed}")
+  })
+}
+
+test "a try never replaces a record that another hunt starts meanwhile" with scenarios {
+  with_tool(() => {
+    (trying, recording) = sim.pause_at_file_operation(
+      each(1..=60),
+      1m,
+      () => run_command("hunt --line 4 --disjoint --playouts 1 --searches 1 --seed 1 --found best"),
+      _ => run_command(Attempt.long.command()),
+    )
+
+    if recording is some(result) and result.exit_code == 0 {
+      expect trying.exit_code == 2 and saved_game("best").length() == Attempt.long.length
+    } else {
+      expect trying.exit_code == 0 and (read_file("best") else "").starts_with("1. ")
+    }
+  })
+}

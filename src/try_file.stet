@@ -17,7 +17,13 @@ pub fn check(path: Path) {
   }) catch Rehearsed(_) {}
 
   // An update only finds that the file is read-only once it has something to write.
-  io.save_with(path, _ => fail Rehearsed {}) catch Rehearsed(_) {}
+  io.save_with(path, _ => fail Rehearsed {}) catch e {
+    match e {
+      Rehearsed(_) => {}
+      io.Error { reason: :busy, .. } => {}  // Another hunt has its turn, which a save waits for.
+      io.Error(problem) => fail problem
+    }
+  }
 }
 
 // Replaces the file with the game's list, all at once. It's read first, under the lock that a

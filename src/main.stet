@@ -19,7 +19,8 @@ import ./try_file
 
 const default_time = 10s
 
-// After a signal, a save gives up in 5 s, so this leaves time to draw its game.
+// After a signal, a save gives up in 5 s, so these leave time to write a try and then to draw.
+const time_for_try = 4s
 const time_to_stop = 10s
 
 // Nothing can write a file without first looking for a record in it.
@@ -223,7 +224,12 @@ fn with_try_file(
   path: Path,
   work: concurrent fn() fails Failure | try_file.HoldsRecord | io.Error,
 ) {
-  as_cleanup(() => cores.without_blocking(work)) catch e {
+  // After a signal, a stuck record may have used up all the time that cleanups share.
+  (if tasks.is_canceled() {
+    tasks.uncanceled(time_for_try, () => cores.without_blocking(work))
+  } else {
+    as_cleanup(() => cores.without_blocking(work))
+  }) catch e {
     fail Failure.cannot_run(match e {
       Failure(failure) => fail failure
       try_file.HoldsRecord(_) => "{path.display()}: it's a record, so --found can't replace it"

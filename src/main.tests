@@ -232,9 +232,9 @@ test "Ctrl-C ends a hunt that's waiting for a suspended hunt's lock" with scenar
 }
 
 // Signals a hunt just before each of its file operations in turn, as the disk takes on this fault.
-fn signaled_hunt(fault: DiskFault) -> HostProcess {
-  (operation, signal) = (each(1..=40), each(SignalKind.int, SignalKind.term))
-  hunt = start_command(Attempt.long.command())
+fn signaled_hunt(fault: DiskFault, options: Str = "", last_operation: Int = 40) -> HostProcess {
+  (operation, signal) = (each(1..=last_operation), each(SignalKind.int, SignalKind.term))
+  hunt = start_command("{Attempt.long.command()} {options}")
   (_, paused) = sim.pause_at_file_operation(
     operation,
     1s,
@@ -246,7 +246,7 @@ fn signaled_hunt(fault: DiskFault) -> HostProcess {
   )
 
   if operation == 1 { expect paused is not none }
-  if operation == 40 { expect paused is none }  // So no operation was left out.
+  if operation == last_operation { expect paused is none }  // So no operation was left out.
   hunt
 }
 
@@ -716,6 +716,51 @@ test "a try never replaces a record that another hunt starts meanwhile" with sce
       expect trying.exit_code == 2 and saved_game("best").length() == Attempt.long.length
     } else {
       expect trying.exit_code == 0 and (read_file("best") else "").starts_with("1. ")
+    }
+  })
+}
+
+const long_ending = "\n26 moves, with disjoint lines of 4 dots\n"
+
+// Checks that the try is the game of `Attempt.long`.
+fn expect_long_try() {
+  expect run_command("{Attempt.long.command()}.json").exit_code == 0
+  expect read_file("tries/try") == run_command("moves best.json").stdout
+}
+
+test "a hunt that's ended by a signal writes its try, even on a slow disk" with scenarios {
+  with_tool(() => {
+    write_file("tries/try", longest_list)
+    hunt = signaled_hunt(:slow(100ms), "--found tries/try", 120)
+    expect hunt.exit_code() == 0 and hunt.stdout().ends_with(long_ending)
+    expect_long_try()
+  })
+}
+
+test "a hunt that gives up on its record still writes its try, if it searched" with scenarios {
+  with_tool(() => {
+    write_file("tries/try", longest_list)
+    expect run_command(Attempt.short.command()).exit_code == 0
+    hunt = signaled_hunt(:stalled("best"), "--found tries/try", 120)
+    expect hunt.exit_code() is not none
+    if hunt.stderr().contains("hunting with") {
+      expect hunt.stdout().ends_with(long_ending)
+      expect_long_try()
+    } else {
+      expect hunt.stdout() == "" and read_file("tries/try") == longest_list
+    }
+  })
+}
+
+test "a hunt that gives up on its try still saves and draws, and exits with 2" with scenarios {
+  with_tool(() => {
+    write_file("tries/try", longest_list)
+    hunt = signaled_hunt(:stalled("tries"), "--found tries/try", 120)
+    expect hunt.exit_code() is not none
+    if hunt.stderr().contains("hunting with") {
+      is_late = hunt.stderr().ends_with("morpion: tries/try: gave up waiting to save it\n")
+      expect hunt.exit_code() == if is_late { 2 } else { 0 }
+      expect hunt.stdout().ends_with(long_ending) and saved_game("best").length() == 26
     }
   })
 }

@@ -60,6 +60,8 @@
   count as a record if it were an opening, even a damaged one. It may name a list that's the `--opening`.
 - The `--found` file is checked after the opening and `--keep`, and before the record. If a record is
   put there during the hunt, it's left alone, and the hunt exits with 2.
+- If a symbolic link makes `--found` and a missing `--record` the same file, the hunt creates the
+  record, and is only then refused.
 - Of its own equally long games, a hunt writes to `--found` the one that it would draw. Without
   `--playouts`, that's the first that it reported.
 - A hunt saves its record, then writes `--found`, and then draws. One that stops because a better game

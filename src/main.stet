@@ -132,6 +132,10 @@ fn run_hunt(given: Game, start: Opening, options: HuntOptions, signals: SignalQu
 
   // Even if the game is empty, this finds out whether the record can be used, before time is spent.
   var best = keep_record(options.record, given)
+
+  // A link to the record can only be recognized once that exists.
+  if options.record is not none { check_try_file(options) }
+
   if options.opening is not none and start.board.moves.is_empty() {
     io.print_error("the kept moves leave no move on the paper, so there's nothing to search")
     return end_hunt(best, start.kept, options.found)

@@ -64,3 +64,13 @@ code=0
 wait $! || code=$?
 [ "$code" = 1 ]
 "$PROGRAM" hunt --opening rescued.txt | diff - drawn
+
+# A link doesn't hide a record, even one that the hunt has yet to create.
+ln -s linked.json link
+for _ in missing there; do
+  code=0
+  "$PROGRAM" hunt --playouts 1 --record linked.json --found link > drawn 2> log || code=$?
+  [ "$code" = 2 ]
+  [ ! -s drawn ]
+  "$PROGRAM" show linked.json > /dev/null
+done

@@ -5,13 +5,14 @@ set -eu
 hunt() { "$PROGRAM" hunt --seed 1 "$@" > out; }
 
 # With lines of two, a game never ends, so it fills the paper and says that it could go on.
-hunt --line 2 --playouts 5 --searches 2 --record full.json
+hunt --line 2 --playouts 5 --searches 2 --record full.json --found try.txt
 grep -x '4,095 moves, with touching lines of 2 dots' out
 grep 'The game could go on' out
 "$PROGRAM" show full.json | diff - out
 
 # That game is the longest opening that can be kept.
 "$PROGRAM" moves full.json > full.txt
+cmp full.txt try.txt
 hunt --line 2 --opening full.txt --record copy.json
 cmp full.json copy.json
 hunt --line 2 --opening full.json --keep 4000 --playouts 5 --searches 2
@@ -23,6 +24,12 @@ awk 'BEGIN { for (x = 1; x <= 20000; x++) print x ". " x ",0 on " x - 1 ",0 to "
 hunt --start dot --line 2 --opening row.txt --keep 32 --playouts 1 --searches 1 --record row.json
 grep -x '20,000 moves, with touching lines of 2 dots' out
 "$PROGRAM" moves row.json | diff - row.txt
+
+# A try stays on the paper, and replaces even that list.
+hunt --start dot --line 2 --opening row.txt --keep 32 --playouts 1 --searches 1 --found row.txt
+grep -x '20,000 moves, with touching lines of 2 dots' out
+hunt --start dot --line 2 --opening row.txt
+grep -x '4,095 moves, with touching lines of 2 dots' out
 
 # The largest start, with one point in five empty, has thousands of moves open at once.
 awk 'BEGIN {

@@ -14,6 +14,7 @@ expect_game() {
 }
 
 expect_game '3642386549 1708' --searches 4 --playouts 100000
+expect_game '3642386549 1708' --searches 4 --playouts 100000 --found try.txt
 expect_game '3410183509 1244' --searches 4 --playouts 100000 --disjoint
 expect_game '2097494991 1661' --searches 7 --playouts 30000 --levels 3 --iterations 20
 expect_game '3815195945 1464' --searches 2 --playouts 30000 --levels 2 --iterations 5000

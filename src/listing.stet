@@ -68,8 +68,15 @@ pub fn write(played: Game) -> List<Text> {
 }
 
 pub fn write_all(played: Game) -> List<u8> {
+  claim result == list_text(played.moves, played.puzzle.line_length)
+
   var contents = List<u8>()
-  for line in write(played) { contents.extend("{line}\n") }
+  for index, line in write(played) {
+    invariant contents == list_text(played.moves[..index], played.puzzle.line_length)
+
+    contents.extend("{line}\n")
+  }
+
   contents
 }
 

@@ -128,6 +128,18 @@ fn run_hunt(given: Game, start: Opening, options: HuntOptions, signals: SignalQu
     keep_record(options.record, _) returned _ and print_game called
   }
 
+  // A try is only written once the record has been accepted, and it begins with the kept moves.
+  claim before try_file.save(_, tried) {
+    keep_record returned _ and start.kept.moves.is_prefix_of(tried.moves)
+  }
+
+  // It's no shorter than any game that the search has reported, and exit code 0 means it's written.
+  claim before try_file.save(_, tried) {
+    every Hunt.best_length(_) returned length { length <= tried.length() }
+  }
+
+  claim if succeeds and result == 0 and options.found is not none { try_file.save returned _ }
+
   check_try_file(options)
 
   // Even if the game is empty, this finds out whether the record can be used, before time is spent.
@@ -154,6 +166,8 @@ fn run_hunt(given: Game, start: Opening, options: HuntOptions, signals: SignalQu
   loop {
     // Only a longer game ever takes the place of the best one.
     invariant best.length() >= given.length()
+    invariant start.kept.moves.is_prefix_of(found.moves)
+    invariant every Hunt.best_length(_) returned length { length <= found.length() }
 
     hunt.run_awhile(cores.count())
     elapsed = Clock.monotonic() - started

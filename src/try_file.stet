@@ -11,13 +11,21 @@ data Rehearsed {}
 
 // Fails if a save would, as far as can be told without changing or creating the file.
 pub fn check(path: Path) {
+  claim never uses files except [io.update, io.save_with]
+
   io.update(path, contents => {
+    claim fails
+
     refuse_record(contents)
     fail Rehearsed {}
   }) catch Rehearsed(_) {}
 
   // An update only finds that the file is read-only once it has something to write.
-  io.save_with(path, _ => fail Rehearsed {}) catch e {
+  io.save_with(path, _ => {
+    claim fails
+
+    fail Rehearsed {}
+  }) catch e {
     match e {
       Rehearsed(_) => {}
       io.Error { reason: :busy, .. } => {}  // Another hunt has its turn, which a save waits for.
@@ -29,7 +37,24 @@ pub fn check(path: Path) {
 // Replaces the file with the game's list, all at once. It's read first, under the lock that a
 // record's saves take, since another hunt may be keeping its record there.
 pub fn save(path: Path, found: Game) {
+  claim never uses files except [io.update]
+  claim io.update.calls.size == 1
+  claim before io.update(updated, _, _, _) { updated == path }
+
   io.update(path, contents => {
+    claim if succeeds { listing.is_list_of(result, found.puzzle, found.moves) }
+
+    // It never replaces a file that begins as a record does.
+    claim if contents is some(bytes) and bytes.starts_with("\{") { fails }
+
+    // It creates a missing file, and replaces any list.
+    claim if contents is none { succeeds }
+    claim every earlier: Game {
+      if contents is some(bytes) and listing.is_list_of(bytes, earlier.puzzle, earlier.moves) {
+        succeeds
+      }
+    }
+
     refuse_record(contents)
     listing.write_all(found)
   })

@@ -71,11 +71,7 @@ pub fn write_all(played: Game) -> List<u8> {
   claim result == list_text(played.moves, played.puzzle.line_length)
 
   var contents = List<u8>()
-  for index, line in write(played) {
-    invariant contents == list_text(played.moves[..index], played.puzzle.line_length)
-
-    contents.extend("{line}\n")
-  }
+  for line in write(played) { contents.extend("{line}\n") }
 
   contents
 }

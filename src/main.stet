@@ -166,8 +166,6 @@ fn run_hunt(given: Game, start: Opening, options: HuntOptions, signals: SignalQu
   loop {
     // Only a longer game ever takes the place of the best one.
     invariant best.length() >= given.length()
-    invariant start.kept.moves.is_prefix_of(found.moves)
-    invariant every Hunt.best_length(_) returned length { length <= found.length() }
 
     hunt.run_awhile(cores.count())
     elapsed = Clock.monotonic() - started

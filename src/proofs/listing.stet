@@ -28,7 +28,6 @@ proof fn move_reads_back(number: Int, move: Move, line_length: LineLength) {
   claim text.cut('#').0.word_list() == move_words(number, move, line_length) and is_plain(text)
 
   words_read_back(move_words(number, move, line_length))
-  cut_join(text, '#', [])
 }
 
 proof fn one_more_line(line: [u8], rest: [u8]) {

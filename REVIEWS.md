@@ -1,5 +1,54 @@
 # Reviews
 
+## 2027-01-09, at 9b4c8cd
+A second review of the same code, which looked where the one below didn't. One small bug was found, and
+it takes a record that was written by hand or by another program. The bug below is still there.
+
+### Bug: the list for a record with a blank margin reads back as another game
+This is hand.json. Its two rows of dots are at y = 1 and 2, and its move extends the upper one.
+
+    {"length":1,"puzzle":{"line_length":5,"lines_may_touch":true,"start":[
+    {"x":0,"y":1},{"x":1,"y":1},{"x":2,"y":1},{"x":3,"y":1},
+    {"x":0,"y":2},{"x":1,"y":2},{"x":2,"y":2},{"x":3,"y":2}]},
+    "moves":[{"dot":{"x":4,"y":1},"line":{"x":0,"y":1,"direction":"east"}}]}
+
+    printf '....\noooo\noooo\n' > start.txt
+    morpion moves hand.json > list.txt
+    morpion hunt --start start.txt --opening list.txt --playouts 50
+
+- **Right answer:** the list is `1. 4,0 on 0,0 to 4,0`, and the hunt draws move 1 on the upper row, as
+  `show hand.json` does. A list counts from the top left of the starting dots, blank margins don't
+  matter, and NOTES.md's rule 9 says that what `moves` prints reads back as the same game. It would
+  also be right for `show` and `moves` to refuse the record with 1, since it doesn't count from there.
+- **What it did:** the list was `1. 4,1 on 0,1 to 4,1`, and the hunt drew move 1 on the lower row, with
+  exit code 0 and no warning. With the same `--start`, `--opening hand.json` and `--record hand.json`
+  are each refused as "the record for other starting dots or rules".
+
+### For the owner to decide
+Both were seen, and neither breaks a stated rule. The six questions below are still open too.
+1. **Should a list whose lines end in a bare CR be refused?** It's read as one line, so a comment at its
+   top hides every move. After `printf '# mine\r1. 7,0 on 3,0 to 7,0\r' > cr.txt`, `hunt --opening cr.txt`
+   searches from the bare dots with no warning, and `--found cr.txt` then replaces the list.
+2. **Should a start with no move end the hunt at once?** With `ooo` and lines of 5, as when `--line` is
+   forgotten, every core plays empty games for the whole `--time`, and nothing says why. Only a hunt
+   with an `--opening` ends at once.
+
+### What was tried
+Nothing else went wrong.
+- Three seeded hunts without AVX-512, under valgrind, and in a release build. Each drew the same game.
+- 150 small puzzles whose best games, of 3 to 13 moves, were found by brute force. Every try was as long.
+- 532 hunts of 2 s, looking for panics and overruns, with up to 40 levels and a billion iterations, and
+  with dots in a corner, in a strip or in clumps. A hunt of 3 minutes stayed under 6 MB.
+- About 800 runs of the built program under strace, which failed a chosen file call, or sent SIGKILL or
+  SIGTERM there. The record and the try were always the old ones or the new ones, and the next hunt worked.
+  Files that it made seem read-only were refused before the search.
+- 900 hunts that got one or two signals in their first moments. Ctrl-C at a terminal, also with `| tee`.
+  Suspending a hunt, a limit on file size, closed streams, and a slow pipe that doesn't block.
+- Renaming or remaking the files' folder during a hunt, and pointing their links elsewhere.
+- The edges of the options' values, odd numbers and characters in lists and drawings, and an opening of a
+  million moves in a row, which took under 4 s.
+- Not tried: real power cuts, a network file system, or a processor without AVX2.
+
 ## 2027-01-09, at 3fda31a
 One small bug was found. No game was wrong, and no record was lost or shortened.
 

@@ -233,7 +233,7 @@ test "Ctrl-C ends a hunt that's waiting for a suspended hunt's lock" with scenar
 
 // Signals a hunt just before each of its file operations in turn, as the disk takes on this fault.
 fn signaled_hunt(fault: DiskFault, options: Str = "", last_operation: Int = 40) -> HostProcess {
-  (operation, signal) = (each(1..=last_operation), each(SignalKind.int, SignalKind.term))
+  (operation, signal) = (each(1..=last_operation), each(SignalKind.int, :term, :hup))
   hunt = start_command("{Attempt.long.command()} {options}")
   (_, paused) = sim.pause_at_file_operation(
     operation,

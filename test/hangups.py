@@ -54,5 +54,18 @@ def expect_try(command):
         assert file.read() == saved_list(), f"the try of {command} isn't its record"
 
 
-close_terminal_under(HUNT)
-expect_try(HUNT)
+# The terminal takes with it the shell, and any program that the hunt prints to.
+for ending in ["", "&", "> drawn", "2> log", "| tee drawn", "2>&1 | tee log"]:
+    close_terminal_under(f"{HUNT} {ending}")
+    expect_try(f"{HUNT} {ending}")
+
+# Under nohup, a hunt goes on until something else ends it.
+os.chdir(tempfile.mkdtemp(dir="."))
+hunt = subprocess.Popen(f"exec nohup {HUNT} > drawn 2> log", shell=True)
+wait_until(has_saved_moves, "a game under nohup")
+hunt.send_signal(signal.SIGHUP)
+time.sleep(2)
+assert hunt.poll() is None and not os.path.exists("try.txt"), "SIGHUP ended a hunt under nohup"
+hunt.terminate()
+assert hunt.wait(30) == 0
+expect_try("nohup")

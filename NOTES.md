@@ -22,6 +22,8 @@
 10. Given back as an `--opening`, the `--found` file is the longest game that the search played.
 11. A killed hunt never leaves half a list in the `--found` file.
 12. A seed draws the same game with `--found` as without it.
+13. A hunt that's ended by Ctrl-C, SIGTERM or a closed terminal keeps its try, unless it's stuck on a
+    lock, a disk or a pipe.
 
 ## Other rules
 - A record belongs to one puzzle: the same starting dots, line length and touching rule. Blank margins
@@ -35,8 +37,9 @@
 - As it ends, a hunt compares the longest game that it knows with the file once more, and saves and
   draws the longer. So it puts back a record that was removed meanwhile.
 - A hunt doesn't start its search from the saved record, unless that's given as its `--opening`.
-- A hunt that's ended by Ctrl-C or SIGTERM exits with 0. It looks at signals and the clock about ten
-  times a second, but it plays at least one game, unless its kept moves leave none to play.
+- A hunt that's ended by Ctrl-C, SIGTERM or SIGHUP exits with 0, or with 101 if its terminal is gone
+  and it can't draw. It looks at signals and the clock about ten times a second, but it plays at least
+  one game, unless its kept moves leave none to play.
 - A save waits for another hunt's lock or a stalled disk, even past `--time`. It gives up 5 s after
   a signal, and the hunt then draws the unsaved game and dies by that signal. A hunt that's still
   running 10 s after a signal, or gets a second Ctrl-C, dies at once.

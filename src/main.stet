@@ -7,6 +7,7 @@ import io
 import sockets { SignalQueue }
 import system
 import tasks
+import unix { SignalKind }
 import ./diagram
 import ./game { Game, Move }
 import ./hunt { Hunt, Plan, PlayoutLimit, SearchCount }
@@ -18,6 +19,9 @@ import ./search { Iterations, LevelCount }
 import ./try_file
 
 const default_time = 10s
+
+// SIGHUP comes when the terminal is closed. Under nohup, it stays ignored.
+const stop_signals: List<SignalKind> = [:int, :term, :hup]
 
 // After a signal, a save gives up in 5 s, so these leave time to write a try and then to draw.
 const time_for_try = 4s
@@ -309,9 +313,9 @@ fn print_game(played: Game) {
 // which starts a program with SIGINT ignored, so that `until_signal` wouldn't hear it.
 fn with_stop_signals<E>(work: fn(SignalQueue) -> u8 fails E) -> u8 {
   (exit_code, _) = sockets.until_signal(
-    [:int, :term],
+    stop_signals,
     time_to_stop,
-    () => sockets.receive_signals([:int, :term], work),
+    () => sockets.receive_signals(stop_signals, work),
   )
 
   exit_code

@@ -6,7 +6,9 @@ import unix { SignalKind }
 import server/scenarios {
   CommandResult, DiskFault, HostProcess, check_all_or_nothing, check_concurrent,
 }
-import server/scenarios { main_host, read_file, run_command, start_command, write_file }
+import server/scenarios {
+  main_host, read_file, read_file_bytes, run_command, start_command, write_file,
+}
 import ./helpers { cross, random_game }
 
 // One move on a row of three dots, which leaves no other.
@@ -623,6 +625,66 @@ test "a try never replaces a record, even a damaged one" with scenarios {
     expect small_hunt("--found best.json")
       == failure(2, "best.json: it's a record, so --found can't replace it")
     expect read_file("best.json") == contents
+  })
+}
+
+// Runs a hunt on a row of four dots, which has one move.
+fn row_hunt(options: Str) -> CommandResult {
+  write_file("start.txt", "oooo\n")
+  run_command("hunt --start start.txt --playouts 50 --searches 1 --seed 1 {options}")
+}
+
+const row_diagram = " o---o---o---o---1\n\n1 move, with touching lines of 5 dots\n"
+const row_list = "1. 4,0 on 0,0 to 4,0\n"
+
+fn not_a_list(path: Str) -> CommandResult {
+  failure(2, "{path}: it isn't a list of moves, so --found can't replace it")
+}
+
+fn as_utf16(ascii: Str) -> List<u8> {
+  var contents: List<u8> = [0xff, 0xfe]
+  for byte in ascii.bytes { contents.put_le16(u16(byte)) }
+  contents
+}
+
+test "a try doesn't replace a record with a comment or in UTF-16, or a page of notes"
+    with scenarios {
+  contents = each(
+    concat(["# mine\n", longest_record]),
+    as_utf16(longest_record),
+    concat(["# Ideas\n\nStart on the left.\n"]),
+  )
+
+  with_tool(() => {
+    write_file("old.json", contents)
+    expect row_hunt("--found old.json --record new.json") == not_a_list("old.json")
+    expect read_file_bytes("old.json") == contents and read_file("new.json") is none
+  })
+}
+
+test "a record with a comment above it is neither replaced nor taken as an opening" with scenarios {
+  with_tool(() => {
+    expect row_hunt("--record best").exit_code == 0
+    write_file("old.json", "# mine\n" + (read_file("best") else panic("no record")))
+    expect row_hunt("--found old.json") == not_a_list("old.json")
+    expect row_hunt("--opening old.json")
+      == failure(1, "old.json: line 2: expected a move, such as 1. 4,0 on 0,0 to 4,0")
+  })
+}
+
+test "a try replaces another puzzle's list, even an illegal one" with scenarios {
+  with_tool(() => {
+    write_file("mine.txt", "# mine\r\n1. 4,0 on 0,0 to 4,0\r\n")
+    write_file(
+      "try.txt",
+      "# from another puzzle \{\r\n\r\n7. 9,9 on 9,9 to 9,6  # not legal here\r\n-1,2 on 2,2 to -1,2",
+    )
+
+    for options in ["--opening mine.txt --found try.txt", "--opening try.txt --keep 1"] {
+      result = row_hunt(options)
+      expect result.exit_code == 0 and result.stdout == row_diagram
+      expect read_file("try.txt") == row_list
+    }
   })
 }
 

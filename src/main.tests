@@ -1,4 +1,5 @@
 // These tests run the real main on a simulated machine.
+import arrays
 import file_details
 import random
 import sim
@@ -684,6 +685,102 @@ test "a try replaces another puzzle's list, even an illegal one" with scenarios 
       result = row_hunt(options)
       expect result.exit_code == 0 and result.stdout == row_diagram
       expect read_file("try.txt") == row_list
+    }
+  })
+}
+
+// A line that a list may have. Its move needn't be legal, straight or rightly numbered.
+type ListLine =
+  | blank
+  | comment(List<u8>)
+  | move(number: i128?, points: [(i128, i128); 3], has_comment: Bool)
+
+fn ListLine.written(self) -> List<u8> {
+  match self {
+    :blank => concat([" \t"])
+    :comment(bytes) => concat([" #", bytes.filter(byte => byte is not '\n' | '\r')])
+    :move(number, points, has_comment) => {
+      [dot, one_end, other_end] = arrays.map(points, ((x, y)) => "{x},{y}")
+      label = number.map(stated => "{stated}. ") else ""
+      concat(["{label}{dot} on\t{one_end}  to {other_end}", if has_comment { "# \{" } else { "" }])
+    }
+  }
+}
+
+// A line that no list has.
+type OtherLine =
+  | record
+  | words(before: u8)
+  | move_without(word: WordIndex)
+  | move_with_letter(position: u8)
+
+// Any word of a move but its number, which may be left out.
+type WordIndex = Int where 1 <= it <= 5
+
+fn OtherLine.written(self) -> List<u8> {
+  move = "12. -4,10 on 0,10 to -4,10"
+  match self {
+    :record => concat([row_record])
+    :words(before) => concat([if before == '#' { ['x'] } else { [before] }, "notes # to keep"])
+    :move_without(word) => {
+      var words = move.words().list()
+      _ = words.remove(word)
+      concat([words.join(" ")])
+    }
+    :move_with_letter(position) => {
+      at = Int(position) % (move.size + 1)
+      concat([move[..at], "x", move[at..]])
+    }
+  }
+}
+
+test "a try replaces any list, and no file that has another kind of line" (
+  before: List<ListLine>,
+  other: OtherLine?,
+  after: List<ListLine>,
+  has_mark: Bool,
+  is_crlf: Bool,
+) with scenarios {
+  var lines = before.map(line => line.written())
+  if other is some(line) { lines.push(line.written()) }
+  lines.append(after.map(line => line.written()))
+  contents = concat([
+    if has_mark { "\u{feff}" } else { "" },
+    lines.join(if is_crlf { "\r\n" } else { "\n" }),
+  ])
+
+  with_tool(() => {
+    write_file("mine", contents)
+    result = row_hunt("--found mine")
+    if other is none {
+      expect result.exit_code == 0 and read_file("mine") == row_list
+    } else {
+      expect result.exit_code == 2 and read_file_bytes("mine") == contents
+      expect result.stdout == "" and result.stderr.starts_with("morpion: mine: ")
+    }
+  })
+}
+
+test "notes that appear during a hunt are left alone, and it still saves and draws" with scenarios {
+  with_tool(() => {
+    hunt = start_command("{Attempt.long.command()} --found mine")
+    (_, is_during_hunt) = sim.pause_at_file_operation(
+      each(1..=120),
+      1s,
+      () => hunt.wait_for_exit(15s),
+      _ => {
+        // Once the try's own write has begun, another program can't count on its lock.
+        is_searching =
+          hunt.stderr().contains("hunting with") and not hunt.stderr().contains("stopped")
+        if is_searching { write_file("mine", "notes\n") }
+        is_searching
+      },
+    )
+
+    if is_during_hunt == true {
+      expect hunt.exit_code() == 2 and read_file("mine") == "notes\n"
+      expect hunt.stderr().ends_with(not_a_list("mine").stderr)
+      expect hunt.stdout().ends_with(long_ending) and saved_game("best").length() == 26
     }
   })
 }

@@ -1,8 +1,7 @@
 # Notes
 
 ## Open questions
-- Should `--found` ever replace a record? The ticket says that an existing FILE is replaced, but rule 5
-  says that a record is never lost. Rule 5 wins for now, so such a FILE is refused with 2.
+None.
 
 ## Rules that must always hold
 1. Every move adds exactly one new dot, and its line runs through that dot and through dots that
@@ -24,6 +23,7 @@
 12. A seed draws the same game with `--found` as without it.
 13. A hunt that's ended by Ctrl-C, SIGTERM or a closed terminal keeps its try, unless it's stuck on a
     lock, a disk or a pipe.
+14. A try never replaces anything but a list of moves.
 
 ## Other rules
 - A record belongs to one puzzle: the same starting dots, line length and touching rule. Blank margins
@@ -59,10 +59,10 @@
 - A file that's both `--opening` and `--record` has to be a record. A list is refused, and left alone.
 - A hunt ends at once if it has an `--opening` whose kept moves leave no move on the paper, even with
   `--keep 0`.
-- `--found` can't name the hunt's `--record` or `--start`, a pipe or a device, or any file that would
-  count as a record if it were an opening, even a damaged one. It may name a list that's the `--opening`.
-- The `--found` file is checked after the opening and `--keep`, and before the record. If a record is
-  put there during the hunt, it's left alone, and the hunt exits with 2.
+- `--found` can't name the hunt's `--record` or `--start`, a pipe or a device.
+- A list that `--found` replaces may begin with a byte-order mark. Its moves' numbers may be of any
+  size, and their ends needn't make a straight line.
+- The `--found` file is checked after the opening and `--keep`, and before the record.
 - If a symbolic link makes `--found` and a missing `--record` the same file, the hunt creates the
   record, and is only then refused.
 - Of its own equally long games, a hunt writes to `--found` the one that it would draw. Without

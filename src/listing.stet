@@ -153,10 +153,23 @@ fn play_line(edit played: Game, line: [u8]) {
     move_reads_back(number, move, line_length)
   }
 
-  words = line.cut('#').0.words().list()
+  words = words_of(line)
   if words.is_empty() { return }
   move = read_move(words, played.length() + 1, played.puzzle.line_length)
   played.play(move) catch refusal { fail Problem.illegal_move(refusal) }
+}
+
+// Leaves out any comment.
+fn words_of(line: [u8]) -> List<[u8]> { line.cut('#').0.words().list() }
+
+// The words of a move, before they're read as numbers.
+data WrittenMove { number: [u8]?, dot: [u8], one_end: [u8], other_end: [u8] }
+
+fn split_move(words: [[u8]]) -> WrittenMove? {
+  number = words[0].strip_suffix(".")
+  [dot, "on", one_end, "to", other_end] =
+    words[if number is none { 0 } else { 1 }..] else return none
+  WrittenMove { number, dot, one_end, other_end }
 }
 
 fn read_move(words: [[u8]], number: Int, line_length: LineLength) -> Move {
@@ -164,10 +177,8 @@ fn read_move(words: [[u8]], number: Int, line_length: LineLength) -> Move {
     if words == move_words(number, move, line_length) { succeeds and result == move }
   }
 
-  label = words[0].strip_suffix(".")
-  [dot, "on", one_end, "to", other_end] =
-    words[if label is none { 0 } else { 1 }..] else fail Problem.malformed
-
+  WrittenMove { number: label, dot, one_end, other_end } =
+    split_move(words) else fail Problem.malformed
   if label is some(digits) {
     stated = digits.to_int() else fail Problem.malformed
     if stated != number { fail Problem.wrong_number(stated, number) }
@@ -209,4 +220,27 @@ fn line_between(a: Point, b: Point, line_length: LineLength) -> Line {
   }
 
   fail Problem.wrong_ends(line_length)
+}
+
+// Whether every line is blank, a comment or written as a move. That needs no puzzle, since a move
+// may have any numbers, and needn't be legal.
+pub fn is_list(contents: [u8]) -> Bool { contents.lines().all(line => is_list_line(line)) }
+
+fn is_list_line(line: [u8]) -> Bool {
+  words = words_of(line)
+  if words.is_empty() { return true }
+  move = split_move(words) else return false
+  if move.number is some(digits) and not is_number(digits) { return false }
+  is_point(move.dot) and is_point(move.one_end) and is_point(move.other_end)
+}
+
+fn is_point(word: [u8]) -> Bool {
+  (x, some(y)) = word.cut(',') else return false
+  is_number(x) and is_number(y)
+}
+
+// This takes what `to_int` does, and also numbers that are too large for it.
+fn is_number(word: [u8]) -> Bool {
+  digits = word.strip_prefix("-") else word.strip_prefix("+") else word
+  not digits.is_empty() and digits.all(byte => byte.is_digit())
 }

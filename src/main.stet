@@ -27,7 +27,7 @@ const stop_signals: List<SignalKind> = [:int, :term, :hup]
 const time_for_try = 4s
 const time_to_stop = 10s
 
-// Nothing can write a file without first looking for a record in it.
+// Nothing can write a file without first looking at what's in it.
 claim never uses files except [files.read, record.offer, try_file.check, try_file.save]
 
 // Hunts for long games of Morpion Solitaire.
@@ -240,10 +240,7 @@ fn keep_try(file: cli.File?, found: Game) {
   with_try_file(path, () => try_file.save(path, found))
 }
 
-fn with_try_file(
-  path: Path,
-  work: concurrent fn() fails Failure | try_file.HoldsRecord | io.Error,
-) {
+fn with_try_file(path: Path, work: concurrent fn() fails Failure | try_file.Refusal | io.Error) {
   // After a signal, a stuck record may have used up all the time that cleanups share.
   (if tasks.is_canceled() {
     tasks.uncanceled(time_for_try, () => cores.without_blocking(work))
@@ -252,7 +249,8 @@ fn with_try_file(
   }) catch e {
     fail Failure.cannot_run(match e {
       Failure(failure) => fail failure
-      try_file.HoldsRecord(_) => "{path.display()}: it's a record, so --found can't replace it"
+      try_file.Refusal(refusal) =>
+        "{path.display()}: {refusal.message}, so --found can't replace it"
       io.Error(problem) => "{problem}"
       cores.Interrupted(_) => "{path.display()}: gave up waiting to save it"
     })

@@ -574,7 +574,7 @@ test "a try has only the kept moves, if the given game can only go on past the p
 test "a try with no moves is an empty file" with scenarios {
   with_tool(() => {
     write_file("dots", "o")
-    if each(false, true) { write_file("try", "notes\n") }
+    if each(false, true) { write_file("try", longest_list) }
     hunt = "hunt --start dots --playouts 1"
     expect run_command("{hunt} --found try").exit_code == 0 and read_file("try") == ""
     expect run_command("{hunt} --opening try --found again").exit_code == 0

@@ -4,7 +4,11 @@ import ./game { Game }
 import ./listing
 import ./record
 
-pub data HoldsRecord {}
+// Why a file has to be left as it is.
+pub table Refusal | message: Str {
+  record          | "it's a record"
+  not_a_list      | "it isn't a list of moves"
+}
 
 // Abandons a write, so that nothing is changed.
 data Rehearsed {}
@@ -16,7 +20,7 @@ pub fn check(path: Path) {
   io.update(path, contents => {
     claim fails
 
-    refuse_record(contents)
+    refuse_unless_list(contents)
     fail Rehearsed {}
   }) catch Rehearsed(_) {}
 
@@ -55,12 +59,13 @@ pub fn save(path: Path, found: Game) {
       }
     }
 
-    refuse_record(contents)
+    refuse_unless_list(contents)
     listing.write_all(found)
   })
 }
 
-// A damaged record is kept too, since it may still be mended.
-fn refuse_record(contents: [u8]?) {
-  if contents is some(bytes) and record.looks_like_record(bytes) { fail HoldsRecord {} }
+fn refuse_unless_list(contents: [u8]?) {
+  bytes = contents else return
+  if record.looks_like_record(bytes) { fail Refusal.record }
+  if not listing.is_list(record.without_mark(bytes)) { fail Refusal.not_a_list }
 }

@@ -689,6 +689,17 @@ test "a try replaces another puzzle's list, even an illegal one" with scenarios 
   })
 }
 
+test "a list whose lines end in a bare CR is neither an opening nor replaced" with scenarios {
+  contents = "# mine\r1. 4,0 on 0,0 to 4,0\r"
+  with_tool(() => {
+    write_file("cr.txt", contents)
+    expect row_hunt("--opening cr.txt")
+      == failure(1, "cr.txt: line 1: lines must end in LF or CRLF")
+    expect row_hunt("--found cr.txt") == not_a_list("cr.txt")
+    expect read_file("cr.txt") == contents
+  })
+}
+
 // A line that a list may have. Its move needn't be legal, straight or rightly numbered.
 type ListLine =
   | blank

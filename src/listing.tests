@@ -130,3 +130,35 @@ test "a damaged list is refused, or is still a game" (position: u16, new_byte: u
   length: Size? = (some(read(cross(4), contents).length())) catch _ { none }
   expect length is none or length == 3 or (new_byte == '#' and length == 2)
 }
+
+type LineEnd = lf | crlf | cr_and_blanks | cr
+
+// An editor would show every move here on a line of its own, whatever the lines end in.
+test "a list is read whole, or is refused at the first line that a CR splits" (
+  ends: [LineEnd; 6],
+  comments: [Bool; 6],
+) {
+  played = random_game(cross(4), 1, 3)
+  moves = write(played)
+  var contents = "", line_number = 1, bad_line: Int? = none
+  for index, line in ["# mine", moves[0], "", moves[1], "# next", moves[2]] {
+    text = if comments[index] { "{line}  # good" } else { "{line}" }
+    if contents.ends_with("\r") and text != "" and bad_line is none { bad_line = line_number }
+    if ends[index] != :cr { line_number += 1 }
+    contents.add(
+      text + match ends[index] {
+        :lf => "\n"
+        :crlf => "\r\n"
+        :cr_and_blanks => "\r \t\r\r\n"
+        :cr => "\r"
+      }
+    )
+  }
+
+  expect is_list(contents) == (bad_line is none)
+  if bad_line is some(number) {
+    expect read(played.puzzle, contents) fails ListError { line_number: number, .. }
+  } else {
+    expect read(played.puzzle, contents).moves == played.moves
+  }
+}

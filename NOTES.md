@@ -51,6 +51,7 @@ None.
   A byte-order mark doesn't count, and a list's comments may be in any encoding.
 - A list's move number, where there is one, is the move's place in the game, with a period after it.
   A point has no space in it. A list is refused at its first bad line, whatever is wrong there.
+  Its blanks are spaces, tabs, form feeds and CRs, so a line may end in several CRs.
 - The whole given game is checked before `--keep` is, so an illegal one exits with 1 whatever N is.
   Only the kept moves have to be on the paper.
 - The given game is offered to the record before the search starts. If that fails, the hunt draws

@@ -7,6 +7,7 @@ import ./puzzle { LineLength, Point, Puzzle }
 
 pub type Problem =
   | malformed
+  | bare_cr
   | wrong_number(stated: Int, actual: Int)
   | wrong_ends(line_length: Int)
   | illegal_move(Refusal)
@@ -17,6 +18,7 @@ pub ListError is Shown {
   fn text(self) -> LogLine {
     reason: LogLine = match @problem {
       :malformed => "expected a move, such as 1. 4,0 on 0,0 to 4,0"
+      :bare_cr => "lines must end in LF or CRLF"
       :wrong_number(stated, actual) => "the move is numbered {stated}, but it's move {actual}"
       :wrong_ends(line_length) => "the ends aren't those of a straight line of {line_length} dots"
       :illegal_move(refusal) => "the move is illegal: {refusal.message}"
@@ -153,14 +155,18 @@ fn play_line(edit played: Game, line: [u8]) {
     move_reads_back(number, move, line_length)
   }
 
-  words = words_of(line)
+  words = words_of(line) else fail Problem.bare_cr
   if words.is_empty() { return }
   move = read_move(words, played.length() + 1, played.puzzle.line_length)
   played.play(move) catch refusal { fail Problem.illegal_move(refusal) }
 }
 
-// Leaves out any comment.
-fn words_of(line: [u8]) -> List<[u8]> { line.cut('#').0.words().list() }
+// Leaves out any comment. Returns none if a CR has more than blanks after it, since an editor may
+// show that as the next line, and a comment would hide it.
+fn words_of(line: [u8]) -> List<[u8]>? {
+  if line.trim_end().has('\r') { return none }
+  line.cut('#').0.words().list()
+}
 
 // The words of a move, before they're read as numbers.
 data WrittenMove { number: [u8]?, dot: [u8], one_end: [u8], other_end: [u8] }
@@ -227,7 +233,7 @@ fn line_between(a: Point, b: Point, line_length: LineLength) -> Line {
 pub fn is_list(contents: [u8]) -> Bool { contents.lines().all(line => is_list_line(line)) }
 
 fn is_list_line(line: [u8]) -> Bool {
-  words = words_of(line)
+  words = words_of(line) else return false
   if words.is_empty() { return true }
   move = split_move(words) else return false
   if move.number is some(digits) and not is_number(digits) { return false }

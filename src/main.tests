@@ -113,6 +113,44 @@ test "show and moves refuse a record that's false, damaged or missing" with scen
   })
 }
 
+// Two rows of four dots, at y = 1 and 2, and a move that extends the upper one.
+const margin_record = `{"length":1,"puzzle":{"line_length":5,"lines_may_touch":true,"start":[`
+  + `{"x":0,"y":1},{"x":1,"y":1},{"x":2,"y":1},{"x":3,"y":1},`
+  + `{"x":0,"y":2},{"x":1,"y":2},{"x":2,"y":2},{"x":3,"y":2}]},`
+  + `"moves":[{"dot":{"x":4,"y":1},"line":{"x":0,"y":1,"direction":"east"}}]}`
+
+const dotless_record =
+  `{"length":0,"puzzle":{"line_length":5,"lines_may_touch":true,"start":[]},"moves":[]}`
+
+test "every command refuses a record with a blank margin, or with no dots" with scenarios {
+  hunt = "hunt --start dots --playouts 1"
+  command = each("show", "moves", "{hunt} --record", "{hunt} --opening")
+  (contents, reason) = each(
+    (margin_record, "must have starting dots whose smallest x and smallest y are both 0"),
+    (dotless_record, "has no starting dots"),
+  )
+
+  with_tool(() => {
+    write_file("dots", "....\noooo\noooo\n")
+    write_file("hand.json", contents)
+    expect run_command("{command} hand.json")
+      == failure(1, "hand.json: it isn't a record: \"puzzle\": {reason}")
+    expect read_file("hand.json") == contents
+  })
+}
+
+test "a record needs no dot at 0,0" with scenarios {
+  with_tool(() => {
+    write_file(
+      "slant.json",
+      `{"length":1,"puzzle":{"line_length":5,"lines_may_touch":true,"start":[`
+        + `{"x":3,"y":0},{"x":2,"y":1},{"x":1,"y":2},{"x":0,"y":3}]},`
+        + `"moves":[{"dot":{"x":4,"y":-1},"line":{"x":0,"y":3,"direction":"northeast"}}]}`,
+    )
+    expect run_command("moves slant.json") == CommandResult { stdout: "1. 4,-1 on 0,3 to 4,-1\n" }
+  })
+}
+
 test "hunt draws the best game for the dots and rules that it's given" with scenarios {
   with_tool(() => {
     write_file("dots", "o.ooo.o")

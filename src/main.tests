@@ -1,6 +1,7 @@
 // These tests run the real main on a simulated machine.
 import arrays
 import file_details
+import json
 import random
 import sim
 import unix { SignalKind }
@@ -10,7 +11,9 @@ import server/scenarios {
 import server/scenarios {
   main_host, read_file, read_file_bytes, run_command, start_command, write_file,
 }
-import ./helpers { cross, random_game }
+import ./game { Line }
+import ./helpers { cross, drawn, random_game }
+import ./puzzle { Point }
 
 // One move on a row of three dots, which leaves no other.
 const row_record = `{"length":1,"puzzle":{"line_length":4,"lines_may_touch":false,"start":[`
@@ -487,6 +490,48 @@ test "a seed gives the same game from a list or a record, whatever order its dot
     from_list = run_command("{hunt} --opening list")
     expect from_list.exit_code == 0 and run_command("{hunt} --opening record") == from_list
     expect run_command("{hunt} --opening record --keep 0").stdout == run_command(hunt).stdout
+  })
+}
+
+type Margin = Int where 0 <= it <= 2
+
+// Returns a record of this game as another program might write it, with every point moved.
+fn shifted_record(played: Game, across: Margin, down: Margin) -> Text {
+  moves = played.moves.map(move => Move {
+    dot: Point { x: move.dot.x + across, y: move.dot.y + down },
+    line: Line { ..move.line, x: move.line.x + i32(across), y: move.line.y + i32(down) },
+  })
+
+  // The dots are moved in the text, since a Puzzle needn't allow that.
+  json.encode(Record { ..Record.of(played), moves })
+    .replace(dots_json(played.puzzle, 0, 0), dots_json(played.puzzle, across, down))
+}
+
+fn dots_json(chosen: Puzzle, across: Margin, down: Margin) -> Text {
+  "[{chosen.start.map(dot => "\{\"x\":{dot.x + across},\"y\":{dot.y + down}}").join(",")}]"
+}
+
+test "if moves accepts a record, its list is the same game from a drawing of the same dots" (
+  across: Margin,
+  down: Margin,
+  seed: Int,
+) with scenarios {
+  var rng = random.new(seed)
+  rows = List.filled_by(4, _ => List.filled_by(4, _ => ["o", "o", "."][rng.below(3)]).join(""))
+  drawing = rows.join("\n") + "o"
+  played = random_game(drawn(drawing, 4), seed, 3)
+  with_tool(() => {
+    write_file("hand.json", shifted_record(played, across, down))
+    listed = run_command("moves hand.json")
+    if listed.exit_code == 0 {
+      write_file("list", listed.stdout)
+      write_file("dots", drawing)
+      hunt = "hunt --start dots --line 4 --playouts 1 --searches 1 --opening list --record best"
+      expect run_command(hunt).exit_code == 0
+      expect saved_game("best").moves.first_items(played.length()) == played.moves
+    }
+
+    expect listed.exit_code == if across == 0 and down == 0 { 0 } else { 1 }
   })
 }
 

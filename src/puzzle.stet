@@ -30,8 +30,26 @@ pub StartError is Shown {
 
 pub fn Point.is_on_paper(self) -> Bool { 0 <= @x < paper_side and 0 <= @y < paper_side }
 
+// Whether these are the starting dots, with the puzzle's 0,0 moved to the corner.
+spec fn Puzzle.is_drawn_at(self, corner: Point, dots: [Point]) -> Bool {
+  (every start in @start {
+    any dot in dots { dot.x == corner.x + start.x and dot.y == corner.y + start.y }
+  })
+    and every dot in dots {
+      any start in @start { dot.x == corner.x + start.x and dot.y == corner.y + start.y }
+    }
+}
+
 // Moves the dots up against the top and the left, so that margins don't make a different puzzle.
 pub fn Puzzle.new(dots: [Point], line_length: LineLength, lines_may_touch: Bool) -> Puzzle {
+  // Any puzzle, even one from a record, comes back from its own dots, wherever they're drawn. So a
+  // point in a list means the same to `moves` and to a hunt.
+  claim every puzzle: Puzzle {
+    every corner: Point {
+      if puzzle.is_drawn_at(corner, dots) { succeeds and result.start == puzzle.start }
+    }
+  }
+
   left = dots.map(dot => dot.x).min() else fail StartError.no_dots
   top = dots.map(dot => dot.y).min() else fail StartError.no_dots
   start = Set.of(dots.map(dot => Point { x: dot.x - left, y: dot.y - top }))

@@ -17,7 +17,8 @@ None.
 7. Every game searched begins with the kept moves, and then sees every legal move on the paper, and
    no other.
 8. A hunt never draws or leaves as its record a game shorter than the one I gave it.
-9. What `moves` prints reads back as the same game.
+9. Whenever `moves` accepts a record, its list reads back as the same game, from a drawing of the
+   same dots.
 10. Given back as an `--opening`, the `--found` file is the longest game that the search played.
 11. A killed hunt never leaves half a list in the `--found` file.
 12. A seed draws the same game with `--found` as without it.
@@ -26,8 +27,8 @@ None.
 14. A try never replaces anything but a list of moves.
 
 ## Other rules
-- A record belongs to one puzzle: the same starting dots, line length and touching rule. Blank margins
-  don't matter, but a rotated or mirrored start is another puzzle.
+- A record belongs to one puzzle: the same starting dots, line length and touching rule. A drawing's
+  blank margins don't matter, but a rotated or mirrored start is another puzzle.
 - A hunt checks its record file before it starts, and creates it with an empty game if it's missing.
   A file that it can't use, even an empty one, is left as it is.
 - A better game is saved as soon as it's found. If that fails, the hunt draws that game and stops.

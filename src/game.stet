@@ -64,6 +64,7 @@ pub type Game {
   // last point free, for the next line to start from.
   reserved: Set<(Point, Direction)>,
 }
+  claim @puzzle.is_in_corner()
   claim is_legal(@puzzle, @moves)
   claim @dots.size == @puzzle.start.size + @moves.size
   claim every point: Point {
@@ -138,6 +139,8 @@ spec fn reserves(puzzle: Puzzle, line: Line, point: Point, direction: Direction)
 }
 
 pub fn Game.new(take puzzle: Puzzle) -> Game {
+  require puzzle.is_in_corner()
+
   Game { dots: puzzle.start, puzzle, moves: [], reserved: Set() }
 }
 

@@ -1,7 +1,6 @@
 // These tests run the real main on a simulated machine.
 import arrays
 import file_details
-import json
 import random
 import sim
 import unix { SignalKind }
@@ -129,15 +128,14 @@ test "every command refuses a record with a blank margin, or with no dots" with 
   hunt = "hunt --start dots --playouts 1"
   command = each("show", "moves", "{hunt} --record", "{hunt} --opening")
   (contents, reason) = each(
-    (margin_record, "must have starting dots whose smallest x and smallest y are both 0"),
-    (dotless_record, "has no starting dots"),
+    (margin_record, "its starting dots' smallest x and smallest y must both be 0"),
+    (dotless_record, "it has no starting dots"),
   )
 
   with_tool(() => {
     write_file("dots", "....\noooo\noooo\n")
     write_file("hand.json", contents)
-    expect run_command("{command} hand.json")
-      == failure(1, "hand.json: it isn't a record: \"puzzle\": {reason}")
+    expect run_command("{command} hand.json") == failure(1, "hand.json: {reason}")
     expect read_file("hand.json") == contents
   })
 }
@@ -496,19 +494,14 @@ test "a seed gives the same game from a list or a record, whatever order its dot
 type Margin = Int where 0 <= it <= 2
 
 // Returns a record of this game as another program might write it, with every point moved.
-fn shifted_record(played: Game, across: Margin, down: Margin) -> Text {
+fn shifted_record(played: Game, across: Margin, down: Margin) -> List<u8> {
+  start = Set.of(played.puzzle.start.map(dot => Point { x: dot.x + across, y: dot.y + down }))
   moves = played.moves.map(move => Move {
     dot: Point { x: move.dot.x + across, y: move.dot.y + down },
     line: Line { ..move.line, x: move.line.x + i32(across), y: move.line.y + i32(down) },
   })
 
-  // The dots are moved in the text, since a Puzzle needn't allow that.
-  json.encode(Record { ..Record.of(played), moves })
-    .replace(dots_json(played.puzzle, 0, 0), dots_json(played.puzzle, across, down))
-}
-
-fn dots_json(chosen: Puzzle, across: Margin, down: Margin) -> Text {
-  "[{chosen.start.map(dot => "\{\"x\":{dot.x + across},\"y\":{dot.y + down}}").join(",")}]"
+  Record { length: moves.size, puzzle: Puzzle { ..played.puzzle, start }, moves }.encode()
 }
 
 test "if moves accepts a record, its list is the same game from a drawing of the same dots" (

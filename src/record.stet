@@ -12,6 +12,8 @@ pub Record is Json { is_saved = true }
 
 pub type RecordError =
   | unreadable(json.Error)
+  | no_dots
+  | blank_margin
   | wrong_length(stated: Size, listed: Size)
   | illegal_move(number: Int, Refusal)
   | other_puzzle
@@ -20,6 +22,8 @@ pub RecordError is Shown {
   fn text(self) -> LogLine {
     match self {
       :unreadable(cause) => "it isn't a record: {cause}"
+      :no_dots => "it has no starting dots"
+      :blank_margin => "its starting dots' smallest x and smallest y must both be 0"
       :wrong_length(stated, listed) => "it states a length of {stated}, but lists {listed}"
       :illegal_move(number, refusal) => "move {number} is illegal: {refusal.message}"
       :other_puzzle => "it's the record for other starting dots or rules"
@@ -39,8 +43,11 @@ spec fn holds(contents: [u8], record: Record) -> Bool {
   is_utf8(json.unmarked(contents)) and json.means_as_saved(json.unmarked(contents), record)
 }
 
-// Whether the record replays legally to the length that it states.
-spec fn Record.is_true(self) -> Bool { @length == @moves.size and game.is_legal(@puzzle, @moves) }
+// Whether the record counts from the top left of its dots, and replays legally to the length that
+// it states.
+spec fn Record.is_true(self) -> Bool {
+  @puzzle.is_in_corner() and @length == @moves.size and game.is_legal(@puzzle, @moves)
+}
 
 pub fn without_mark(contents: [u8]) -> [u8] { contents.strip_prefix(byte_order_mark) else contents }
 
@@ -64,10 +71,22 @@ pub fn Record.decode(contents: [u8]) -> Record {
   json.decode_saved<Record>(contents) catch cause { fail RecordError.unreadable(cause) }
 }
 
+fn Record.check_start(self) {
+  if @puzzle.start.is_empty() { fail RecordError.no_dots }
+  if not @puzzle.is_in_corner() { fail RecordError.blank_margin }
+}
+
+// A bad start comes first, since with a margin, the same dots would pass for other ones.
+fn Record.check_puzzle(self, puzzle: Puzzle) {
+  @check_start()
+  if @puzzle != puzzle { fail RecordError.other_puzzle }
+}
+
 pub fn Record.replay(self) -> Game {
   claim if succeeds { identical(result.puzzle, @puzzle) and result.moves == @moves }
   claim succeeds == @is_true()
 
+  @check_start()
   if @moves.size != @length { fail RecordError.wrong_length(@length, @moves.size) }
 
   var replayed = Game(@puzzle)
@@ -87,7 +106,7 @@ pub fn Record.replay_for(self, puzzle: Puzzle) -> Game {
   claim if succeeds { identical(result.puzzle, puzzle) and result.moves == @moves }
   claim succeeds == (@puzzle == puzzle and @is_true())
 
-  if @puzzle != puzzle { fail RecordError.other_puzzle }
+  @check_puzzle(puzzle)
   Record { ..self, puzzle }.replay()
 }
 
@@ -115,7 +134,7 @@ pub fn longer_game(saved: Record?, found: Game) -> Game {
   }
 
   holder = saved else return found
-  if holder.puzzle != found.puzzle { fail RecordError.other_puzzle }
+  holder.check_puzzle(found.puzzle)
   held = holder.replay()
   if found.length() > held.length() { found } else { held }
 }

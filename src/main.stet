@@ -230,7 +230,15 @@ fn check_try_file(options: HuntOptions) {
 // Neither file has to exist yet.
 fn refuse_same_file(path: Path, file: cli.File?, option: Str) {
   other = file?.path() else return
-  if io.is_within(path, other) and io.is_within(other, path) {
+
+  // A file that's there may have no path to compare, as with a pipe from `<(…)`.
+  is_same = if io.exists(other) {
+    io.is_same_file(path, other)
+  } else {
+    io.is_within(path, other) and io.is_within(other, path)
+  }
+
+  if is_same {
     fail Failure.cannot_run("{path.display()}: --found and {option} can't be the same file")
   }
 }

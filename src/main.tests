@@ -168,6 +168,15 @@ test "hunt draws the best game for the dots and rules that it's given" with scen
   })
 }
 
+test "a hunt counts its playouts in good English" with scenarios {
+  (count, words) = each((1, "1 playout"), (2, "2 playouts"), (1000, "1,000 playouts"))
+  with_tool(() => {
+    write_file("dots", "oooo")
+    expect run_command("hunt --start dots --playouts {count} --searches 1").stderr
+      .ends_with("stopped after {words}\n")
+  })
+}
+
 test "a seed repeats a hunt" with scenarios {
   with_tool(() => {
     hunt = "hunt --playouts 5 --searches 2 --seed"

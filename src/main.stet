@@ -198,7 +198,7 @@ fn run_hunt(given: Game, start: Opening, options: HuntOptions, signals: SignalQu
     }
 
     if is_over {
-      report_progress(elapsed, "stopped after {hunt.playout_count().with_commas()} playouts")
+      report_progress(elapsed, "stopped after {hunt.playout_count().with_noun("playout")}")
       break
     }
   }

@@ -230,9 +230,28 @@ fn line_between(a: Point, b: Point, line_length: LineLength) -> Line {
 
 // Whether every line is blank, a comment or written as a move. That needs no puzzle, since a move
 // may have any numbers, and needn't be legal.
-pub fn is_list(contents: [u8]) -> Bool { contents.lines().all(line => is_list_line(line)) }
+pub fn is_list(contents: [u8]) -> Bool {
+  // Whatever `moves` prints is one.
+  claim every played: Game {
+    if is_list_of(contents, played.puzzle, played.moves) { result }
+  } by {
+    lines_read_back(played.moves, played.puzzle.line_length, [])
+  }
+
+  contents.lines().all(line => is_list_line(line))
+}
 
 fn is_list_line(line: [u8]) -> Bool {
+  claim every number: Int {
+    every move: Move {
+      every line_length: LineLength {
+        if line == move_text(number, move, line_length) { result }
+      }
+    }
+  } by {
+    move_reads_back(number, move, line_length)
+  }
+
   words = words_of(line) else return false
   if words.is_empty() { return true }
   move = split_move(words) else return false
@@ -241,12 +260,18 @@ fn is_list_line(line: [u8]) -> Bool {
 }
 
 fn is_point(word: [u8]) -> Bool {
+  claim every point: Point {
+    if word == point_text(point.x, point.y) { result }
+  }
+
   (x, some(y)) = word.cut(',') else return false
   is_number(x) and is_number(y)
 }
 
 // This takes what `to_int` does, and also numbers that are too large for it.
 fn is_number(word: [u8]) -> Bool {
+  claim result == (parsed_int(word) is not none)
+
   digits = word.strip_prefix("-") else word.strip_prefix("+") else word
   not digits.is_empty() and digits.all(byte => byte.is_digit())
 }

@@ -49,6 +49,11 @@ spec fn Record.is_true(self) -> Bool {
   @puzzle.is_in_corner() and @length == @moves.size and game.is_legal(@puzzle, @moves)
 }
 
+// Equal records may have their starting dots in different orders.
+proof fn order_is_ignored(a: Record, b: Record) {
+  claim if a == b and b.is_true() { a.is_true() }
+}
+
 pub fn without_mark(contents: [u8]) -> [u8] { contents.strip_prefix(byte_order_mark) else contents }
 
 // Tells a record, even a damaged one, from a list of moves.
@@ -182,6 +187,12 @@ pub fn offer(path: Path, found: Game) -> Game {
     }
 
     saved = if contents is some(bytes) { some(Record.decode(bytes)) } else { none }
+    prove every holder: Record {
+      if saved is some(decoded) and decoded == holder and holder.is_true() { decoded.is_true() }
+    } by {
+      if saved is some(decoded) { order_is_ignored(decoded, holder) }
+    }
+
     best = longer_game(saved, found)
     Record.of(best).encode()
   })

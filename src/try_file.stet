@@ -48,10 +48,11 @@ pub fn save(path: Path, found: Game) {
   io.update(path, contents => {
     claim if succeeds { listing.is_list_of(result, found.puzzle, found.moves) }
 
-    // It never replaces a file that begins as a record does.
+    // It replaces nothing but a list, and so never a file that begins as a record does.
+    claim if succeeds and contents is some(bytes) { listing.is_list(record.without_mark(bytes)) }
     claim if contents is some(bytes) and bytes.starts_with("\{") { fails }
 
-    // It creates a missing file, and replaces any list.
+    // It creates a missing file, and replaces any list that `moves` printed.
     claim if contents is none { succeeds }
     claim every earlier: Game {
       if contents is some(bytes) and listing.is_list_of(bytes, earlier.puzzle, earlier.moves) {

@@ -1,5 +1,4 @@
 // These tests run the real main on a simulated machine.
-import arrays
 import file_details
 import random
 import sim
@@ -796,9 +795,12 @@ fn ListLine.written(self) -> List<u8> {
     :blank => concat([" \t"])
     :comment(bytes) => concat([" #", bytes.filter(byte => byte is not '\n' | '\r')])
     :move(number, points, has_comment) => {
-      [dot, one_end, other_end] = arrays.map(points, ((x, y)) => "{x},{y}")
+      written = points.map(((x, y)) => "{x},{y}")
       label = number.map(stated => "{stated}. ") else ""
-      concat(["{label}{dot} on\t{one_end}  to {other_end}", if has_comment { "# \{" } else { "" }])
+      concat([
+        "{label}{written[0]} on\t{written[1]}  to {written[2]}",
+        if has_comment { "# \{" } else { "" },
+      ])
     }
   }
 }

@@ -201,6 +201,13 @@ pub fn Game.play(edit self, move: Move) {
 pub fn Game.legal_moves(self) -> Set<Move> {
   claim every move: Move { result.has(move) == allows(@puzzle, @moves, move) }
 
+  // A legal line has only one empty point, so the loop can't miss it.
+  prove every move: Move {
+    if allows(@puzzle, @moves, move) {
+      @dots.has(move.line.point(0)) or @dots.has(move.line.point(1))
+    }
+  }
+
   var moves = Set<Move>()
   for dot in @dots {
     invariant every move: Move {

@@ -106,6 +106,17 @@ test "a move's number counts the moves, and not the file's lines" {
   expect problem_with("{stated}. 3,0 on 2,0 to 5,0") == :wrong_number(stated, 2)
 }
 
+test "a wrong number is named before a malformed point, but not before a missing word" {
+  expect problem_with("7. 3,0 on 2,0 to {each("five", "5,", "99999999999999999999,0")}")
+    == :wrong_number(7, 2)
+  expect problem_with("7. 3,0 on 2,0 to") == :malformed
+}
+
+test "a number that's too large can't be read, but is still part of a list" {
+  line = each("99999999999999999999. 3,0 on 2,0 to 5,0", "3,-99999999999999999999 on 2,0 to 9,9")
+  expect problem_with(line) == :malformed and is_list(line)
+}
+
 test "the ends have to be those of a straight line of the right length" {
   end = each("2,0", "4,0", "6,0", "5,1", "3,3", "5,-2", "{Int.max_value()},0")
   expect problem_with("3,0 on 2,0 to {end}") == :wrong_ends(4)

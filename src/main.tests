@@ -1021,3 +1021,82 @@ test "a hunt that gives up on its try still saves and draws, and exits with 2" w
     }
   })
 }
+
+// The first two moves on a square of four dots, for touching lines of three.
+const unfinished_record = `{"length":2,"puzzle":{"line_length":3,"lines_may_touch":true,"start":[`
+  + `{"x":0,"y":0},{"x":1,"y":0},{"x":0,"y":1},{"x":1,"y":1}]},"moves":[`
+  + `{"dot":{"x":2,"y":2},"line":{"x":0,"y":0,"direction":"southeast"}},`
+  + `{"dot":{"x":-1,"y":2},"line":{"x":-1,"y":2,"direction":"northeast"}}]}`
+  + "\n"
+
+const unfinished_diagram = """
+       o   o
+         X
+       o   o
+     /       \\
+   2           1
+
+  2 moves, with touching lines of 3 dots
+  The game could go on: it has 8 moves open.
+
+  """
+
+test "a record outlasts a hunt by other rules, and one that would write its try there"
+    with scenarios {
+  with_tool(() => {
+    write_file("open.json", unfinished_record)
+    write_file("start.txt", "oo\noo\n")
+    expect run_command("show open.json") == CommandResult { stdout: unfinished_diagram }
+
+    hunt = "hunt --start start.txt --line 3 --playouts 3000 --searches 2 --seed 1"
+    expect run_command("{hunt} --disjoint --record open.json")
+      == failure(1, "open.json: it's the record for other starting dots or rules")
+    expect run_command("{hunt} --found open.json")
+      == failure(2, "open.json: it's a record, so --found can't replace it")
+
+    expect read_file("open.json") == unfinished_record and read_file("start.txt") == "oo\noo\n"
+    expect run_command("show open.json") == CommandResult { stdout: unfinished_diagram }
+  })
+}
+
+test "a list with a byte-order mark counts from the dots, whatever the drawing's margins"
+    with scenarios {
+  (option, expected) = each(
+    ("", " o---1---o---o---o---2---o\n\n2 moves, with touching lines of 4 dots\n"),
+    ("--disjoint", " o---1---o---o   o       o\n\n1 move, with disjoint lines of 4 dots\n"),
+  )
+
+  (drawing, list) = ("\r\n .o.ooo o\r\n", "\u{feff}1. 1,0 on 0,0 to 3,0\r\n")
+  with_tool(() => {
+    write_file("start.txt", drawing)
+    write_file("mine.txt", list)
+    hunt = "hunt --start start.txt --line 4 --playouts 3000 --searches 2 --seed 1"
+    result = run_command("{hunt} {option} --opening mine.txt")
+    expect result.exit_code == 0 and result.stdout == expected
+    expect read_file("start.txt") == drawing and read_file("mine.txt") == list
+  })
+}
+
+test "show refuses a record of legal moves that overstates its length" with scenarios {
+  contents = `{"length":3,"puzzle":{"line_length":4,"lines_may_touch":true,"start":[`
+    + `{"x":0,"y":0},{"x":2,"y":0},{"x":3,"y":0},{"x":4,"y":0},{"x":6,"y":0}]},"moves":[`
+    + `{"dot":{"x":1,"y":0},"line":{"x":0,"y":0,"direction":"east"}},`
+    + `{"dot":{"x":5,"y":0},"line":{"x":3,"y":0,"direction":"east"}}]}`
+    + "\n"
+
+  with_tool(() => {
+    write_file("false.json", contents)
+    expect run_command("show false.json")
+      == failure(1, "false.json: it states a length of 3, but lists 2")
+    expect read_file("false.json") == contents
+  })
+}
+
+test "a drawing is refused at the line that has another symbol" with scenarios {
+  with_tool(() => {
+    write_file("start.txt", "oooo\noxoo\n")
+    expect run_command("hunt --start start.txt --playouts 3000 --searches 2 --seed 1")
+      == failure(2, "start.txt: line 2: draw a dot as o, and a gap as a period or a space")
+    expect read_file("start.txt") == "oooo\noxoo\n"
+  })
+}

@@ -35,3 +35,20 @@ test "a damaged record is refused, or is still a whole game" (position: u16, new
   length: Size? = (some(Record.decode(contents).replay().length())) catch _ { none }
   expect length is none or length == 5
 }
+
+// Returns the record with its starting dots in the opposite order, which makes an equal puzzle.
+fn Record.with_dots_reversed(self) -> Record {
+  Record { ..self, puzzle: Puzzle { ..@puzzle, start: Set.of(@puzzle.start.keys().reversed()) } }
+}
+
+test "a record that isn't beaten is written back with its dots in their own order" {
+  holder = sample().with_dots_reversed()
+  expect Record.of(longer_game(holder, sample().replay())).encode() == holder.encode()
+}
+
+test "a record for another puzzle is refused for that, whatever its length and its moves" {
+  var record = Record { ..sample(), length: each(5, 6) }
+  record.moves[3] = record.moves[0]
+  expect record.replay_for(cross(5, false)) fails RecordError.other_puzzle
+  expect longer_game(record, Game(cross(5, false))) fails RecordError.other_puzzle
+}

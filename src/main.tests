@@ -9,8 +9,9 @@ import server/scenarios {
 import server/scenarios {
   main_host, read_file, read_file_bytes, run_command, start_command, write_file,
 }
-import ./game { Line }
+import ./game { Line, Move }
 import ./helpers { cross, drawn, random_game }
+import ./listing
 import ./puzzle { Point }
 
 // One move on a row of three dots, which leaves no other.

@@ -1,7 +1,9 @@
 // The position that every game of a hunt starts from: the starting dots, and then the kept moves.
 import ./board { Board, LineId }
-import ./game { Game }
+import ./game { Game, Move }
+import ./listing
 import ./puzzle { Puzzle, paper_side }
+import ./record { Record }
 
 // The same position twice, as the plain rules have it and as the search does.
 pub type Opening { pub readonly kept: Game, pub readonly board: Board }
@@ -72,4 +74,26 @@ fn Opening.play(edit self, id: LineId) {
 
   @kept.play(@board.describe(id)) catch _ { panic("the board listed an illegal move") }
   _ = @board.play(id)
+}
+
+// Reads the file that's given as an opening, which is a record or a list of moves.
+pub fn parse_game(chosen: Puzzle, contents: [u8]) -> Game {
+  claim if succeeds { identical(result.puzzle, chosen) }
+
+  // What `moves` prints reads back as the same game.
+  claim every moves: List<Move> {
+    if listing.is_list_of(contents, chosen, moves) { succeeds and result.moves == moves }
+  }
+
+  prove every moves: List<Move> {
+    if listing.is_list_of(contents, chosen, moves) { contents.size == 0 or contents[0] == '1' }
+  } by {
+    listing.list_begins_with_one(moves, chosen.line_length)
+  }
+
+  if record.looks_like_record(contents) {
+    Record.decode(contents).replay_for(chosen)
+  } else {
+    listing.read(chosen, record.without_mark(contents))
+  }
 }

@@ -115,10 +115,12 @@ test "a snapshot brings back its weights, even for lines that were met later" {
 
 // Plays and learns as a search's lowest level does, beside the plain version.
 fn check_against_plain(puzzle: Puzzle, seed: Int, playout_count: Int, kept_count: Size = 0) {
-  start = Opening.of(helpers.random_game(puzzle, seed, kept_count), kept_count).board
-  var player = Player(start, random.new(seed)), policy = Policy.uniform()
+  opening = Opening.of(helpers.random_game(puzzle, seed, kept_count), kept_count).board
+  var player = Player(opening, random.new(seed)), policy = Policy.uniform()
   var lesson = Lesson()
-  var plain = PlainPlayer(start, seed), plain_policy = PlainPolicy {}, plain_best = PlainPlayout {}
+  var plain = PlainPlayer(opening, seed)
+  var plain_policy = PlainPolicy {}
+  var plain_best = PlainPlayout {}
   for _ in 0..playout_count {
     (playout, plain_playout) = (player.next_playout(policy), plain.play(plain_policy))
     expect playout.moves() == plain_playout.moves

@@ -118,18 +118,18 @@ pub fn Record.replay_for(self, puzzle: Puzzle) -> Game {
 // Returns the game that should hold the record. On a tie, that's the one that already does. A
 // record that can't be replayed or compared is an error, since replacing it might lose a longer
 // game.
-pub fn longer_game(saved: Record?, found: Game) -> Game {
+pub fn longer_game(saved: Record?, offered: Game) -> Game {
   claim succeeds == match saved {
-    some(holder) => holder.is_true() and holder.puzzle == found.puzzle
+    some(holder) => holder.is_true() and holder.puzzle == offered.puzzle
     none => true
   }
 
   claim if succeeds {
-    result.moves == found.moves or (saved is some(holder) and result.moves == holder.moves)
+    result.moves == offered.moves or (saved is some(holder) and result.moves == holder.moves)
   }
 
   claim if succeeds {
-    result.puzzle == found.puzzle and result.moves.size >= found.moves.size
+    result.puzzle == offered.puzzle and result.moves.size >= offered.moves.size
   }
 
   claim if succeeds and saved is some(holder) {
@@ -138,21 +138,21 @@ pub fn longer_game(saved: Record?, found: Game) -> Game {
       and (result.moves == holder.moves or result.moves.size > holder.moves.size)
   }
 
-  holder = saved else return found
-  holder.check_puzzle(found.puzzle)
+  holder = saved else return offered
+  holder.check_puzzle(offered.puzzle)
   held = holder.replay()
-  if found.length() > held.length() { found } else { held }
+  if offered.length() > held.length() { offered } else { held }
 }
 
 // Saves a game if it beats the record in the file, and returns the game that the file then holds.
 // The file is read again under a lock each time, because another hunt may have improved it.
-pub fn offer(path: Path, found: Game) -> Game {
+pub fn offer(path: Path, offered: Game) -> Game {
   claim never uses files except [io.update]
   claim io.update.calls.size == 1
   claim before io.update(updated, _, _, _) { updated == path }
-  claim if succeeds { result.length() >= found.length() }
+  claim if succeeds { result.length() >= offered.length() }
 
-  var best = copy found
+  var best = copy offered
   io.update(path, contents => {
     // What's written is a true record of the game that's returned, and no shorter than the new one.
     claim if succeeds {
@@ -160,8 +160,8 @@ pub fn offer(path: Path, found: Game) -> Game {
         holds(result, written)
           and written.is_true()
           and written.moves == best.moves
-          and written.puzzle == found.puzzle
-          and written.length >= found.moves.size
+          and written.puzzle == offered.puzzle
+          and written.length >= offered.moves.size
       }
     }
 
@@ -170,7 +170,7 @@ pub fn offer(path: Path, found: Game) -> Game {
       any holder: Record {
         holds(bytes, holder)
           and holder.is_true()
-          and holder.puzzle == found.puzzle
+          and holder.puzzle == offered.puzzle
           and (best.moves == holder.moves or best.moves.size > holder.length)
       }
     }
@@ -181,7 +181,7 @@ pub fn offer(path: Path, found: Game) -> Game {
       if contents is some(bytes)
           and holds(bytes, holder)
           and holder.is_true()
-          and holder.puzzle == found.puzzle {
+          and holder.puzzle == offered.puzzle {
         succeeds
       }
     }
@@ -193,7 +193,7 @@ pub fn offer(path: Path, found: Game) -> Game {
       if saved is some(decoded) { order_is_ignored(decoded, holder) }
     }
 
-    best = longer_game(saved, found)
+    best = longer_game(saved, offered)
     Record.of(best).encode()
   })
 

@@ -38,9 +38,9 @@ fn refuse_same_file(path: Path, file: cli.File?, option: Str) {
   }
 }
 
-pub fn keep_try(file: cli.File?, found: Game) {
+pub fn keep_try(file: cli.File?, tried: Game) {
   path = file?.path() else return
-  with_try_file(path, () => try_file.save(path, found))
+  with_try_file(path, () => try_file.save(path, tried))
 }
 
 fn with_try_file(path: Path, work: concurrent fn() fails Failure | try_file.Refusal | io.Error) {
@@ -61,13 +61,13 @@ fn with_try_file(path: Path, work: concurrent fn() fails Failure | try_file.Refu
 }
 
 // Returns the longer of this game and the saved one, if there's a record file.
-pub fn keep_record(file: cli.File?, found: Game) -> Game {
-  claim if succeeds { result.length() >= found.length() }
+pub fn keep_record(file: cli.File?, offered: Game) -> Game {
+  claim if succeeds { result.length() >= offered.length() }
 
-  path = file?.path() else return found
+  path = file?.path() else return offered
 
   // A save goes on after a signal, but gives up if a lock or the disk holds it up for too long.
-  as_cleanup(() => cores.without_blocking(() => record.offer(path, found))) catch e {
+  as_cleanup(() => cores.without_blocking(() => record.offer(path, offered))) catch e {
     match e {
       record.RecordError(problem) => fail Failure.bad_game("{path.display()}: {problem}")
       io.Error(problem) => fail Failure.cannot_run("{problem}")

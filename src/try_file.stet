@@ -40,13 +40,13 @@ pub fn check(path: Path) {
 
 // Replaces the file with the game's list, all at once. It's read first, under the lock that a
 // record's saves take, since another hunt may be keeping its record there.
-pub fn save(path: Path, found: Game) {
+pub fn save(path: Path, tried: Game) {
   claim never uses files except [io.update]
   claim io.update.calls.size == 1
   claim before io.update(updated, _, _, _) { updated == path }
 
   io.update(path, contents => {
-    claim if succeeds { listing.is_list_of(result, found.puzzle, found.moves) }
+    claim if succeeds { listing.is_list_of(result, tried.puzzle, tried.moves) }
 
     // It replaces nothing but a list, and so never a file that begins as a record does.
     claim if succeeds and contents is some(bytes) { listing.is_list(record.without_mark(bytes)) }
@@ -61,7 +61,7 @@ pub fn save(path: Path, found: Game) {
     }
 
     refuse_unless_list(contents)
-    listing.write_all(found)
+    listing.write_all(tried)
   })
 }
 

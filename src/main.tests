@@ -15,15 +15,20 @@ import ./listing
 import ./puzzle { Point }
 
 // One move on a row of three dots, which leaves no other.
-const row_record = `{"length":1,"puzzle":{"line_length":4,"lines_may_touch":false,"start":[`
-  + `{"x":0,"y":0},{"x":1,"y":0},{"x":2,"y":0}]},`
-  + `"moves":[{"dot":{"x":3,"y":0},"line":{"x":0,"y":0,"direction":"east"}}]}`
+const row_of_three_record =
+  `{"length":1,"puzzle":{"line_length":4,"lines_may_touch":false,"start":[`
+    + `{"x":0,"y":0},{"x":1,"y":0},{"x":2,"y":0}]},`
+    + `"moves":[{"dot":{"x":3,"y":0},"line":{"x":0,"y":0,"direction":"east"}}]}`
 
-// Nine starting dots, for touching lines of four, and the longest game that they have.
+// The small puzzle has nine starting dots, for touching lines of four.
+const small_drawing = "oooo.\n....o\noo..o\n....o\n"
+
+// The same puzzle, as it is in a record.
 const small_puzzle = `"puzzle":{"line_length":4,"lines_may_touch":true,"start":[`
   + `{"x":0,"y":0},{"x":1,"y":0},{"x":2,"y":0},{"x":3,"y":0},{"x":4,"y":1},`
   + `{"x":0,"y":2},{"x":1,"y":2},{"x":4,"y":2},{"x":4,"y":3}]}`
 
+// The longest game that the small puzzle has.
 const longest_record = `{"length":8,`
   + small_puzzle
   + `,"moves":[`
@@ -65,7 +70,7 @@ const longest_diagram = """
   """
 
 fn with_tool(scene: fn()) {
-  scenarios.run(main, autostart: false, files: [("row.json", row_record)], scene)
+  scenarios.run(main, autostart: false, files: [("three.json", row_of_three_record)], scene)
 }
 
 fn failure(exit_code: Int, message: Str) -> CommandResult {
@@ -74,7 +79,7 @@ fn failure(exit_code: Int, message: Str) -> CommandResult {
 
 test "show draws a record" with scenarios {
   with_tool(() => {
-    expect run_command("show row.json")
+    expect run_command("show three.json")
       == CommandResult { stdout: " o---o---o---1\n\n1 move, with disjoint lines of 4 dots\n" }
   })
 }
@@ -83,7 +88,7 @@ test "show says when a game isn't over" with scenarios {
   with_tool(() => {
     write_file(
       "open.json",
-      row_record
+      row_of_three_record
         .replace(`"line_length":4`, `"line_length":2`)
         .replace(`"x":0,"y":0,"d`, `"x":2,"y":0,"d`),
     )
@@ -104,9 +109,9 @@ test "moves lists a record's moves, and nothing else" with scenarios {
 test "show and moves refuse a record that's false, damaged or missing" with scenarios {
   command = each("show", "moves")
   with_tool(() => {
-    write_file("bad", row_record.replace(`"length":1`, `"length":2`))
+    write_file("bad", row_of_three_record.replace(`"length":1`, `"length":2`))
     expect run_command("{command} bad") == failure(1, "bad: it states a length of 2, but lists 1")
-    write_file("bad", row_record.replace("east", "south"))
+    write_file("bad", row_of_three_record.replace("east", "south"))
     expect run_command("{command} bad")
       == failure(1, "bad: move 1 is illegal: its line passes through an empty point")
     write_file("bad", "[]")
@@ -206,7 +211,15 @@ test "hunt refuses a puzzle that it can't play" with scenarios {
   })
 }
 
-// Each of these plays one random game on the small cross, and keeps its record in the same file.
+// The command for a hunt on the cross, with disjoint lines of four.
+fn cross_command(seed: Int, playouts: Int = 1, searches: Int = 1) -> Text {
+  "hunt --line 4 --disjoint --playouts {playouts} --searches {searches} --seed {seed}"
+}
+
+// The last line that such a hunt prints.
+fn cross_ending(length: Int) -> Text { "\n{length} moves, with disjoint lines of 4 dots\n" }
+
+// Each of these seeds plays one random game on that cross, of a known length.
 table Attempt | seed: Int | length: Int {
   short       | 3         | 20
   medium      | 1         | 24
@@ -214,9 +227,9 @@ table Attempt | seed: Int | length: Int {
   long        | 6         | 26
 }
 
-fn Attempt.command(self) -> Text {
-  "hunt --line 4 --disjoint --playouts 1 --searches 1 --seed {@seed} --record best"
-}
+fn Attempt.command(self, files: Str = "--record best") -> Text { "{cross_command(@seed)} {files}" }
+
+fn Attempt.ending(self) -> Text { cross_ending(@length) }
 
 test "the record only gets longer, and each hunt draws it" (attempts: List<Attempt>)
     with scenarios {
@@ -227,7 +240,7 @@ test "the record only gets longer, and each hunt draws it" (attempts: List<Attem
       result = run_command(attempt.command())
       expect (read_file("best") != before) == (attempt.length > longest)
       longest = max(longest, attempt.length)
-      expect result.stdout.ends_with("\n{longest} moves, with disjoint lines of 4 dots\n")
+      expect result.stdout.ends_with(cross_ending(longest))
       expect run_command("show best") == CommandResult { stdout: result.stdout }
     }
   })
@@ -235,19 +248,19 @@ test "the record only gets longer, and each hunt draws it" (attempts: List<Attem
 
 test "hunt leaves alone a file that it can't compare with" with scenarios {
   with_tool(() => {
-    hunt = "hunt --start dots --playouts 1 --record row.json"
-    other_puzzle = failure(1, "row.json: it's the record for other starting dots or rules")
+    hunt = "hunt --start dots --playouts 1 --record three.json"
+    other_puzzle = failure(1, "three.json: it's the record for other starting dots or rules")
     write_file("dots", "oooo")
     expect run_command("{hunt} --line 4 --disjoint") == other_puzzle
     write_file("dots", "ooo")
     expect run_command("{hunt} --line 4") == other_puzzle
     expect run_command("{hunt} --line 3 --disjoint") == other_puzzle
-    expect read_file("row.json") == row_record
+    expect read_file("three.json") == row_of_three_record
 
-    for damaged in ["", row_record[..50], row_record.replace("east", "south")] {
-      write_file("row.json", damaged)
+    for damaged in ["", row_of_three_record[..50], row_of_three_record.replace("east", "south")] {
+      write_file("three.json", damaged)
       expect run_command("{hunt} --line 4 --disjoint").exit_code == 1
-      expect read_file("row.json") == damaged
+      expect read_file("three.json") == damaged
     }
   })
 }
@@ -306,7 +319,8 @@ test "a signal ends a hunt whose disk has stalled, and the game that it found is
   with_tool(() => {
     hunt = signaled_hunt(:stalled("."))
     expect hunt.exit_code() is not none
-    expect hunt.stdout().contains("26 moves") == hunt.stderr().contains("found a game")
+    expect hunt.stdout().contains("{Attempt.long.length} moves")
+      == hunt.stderr().contains("found a game")
   })
 }
 
@@ -314,14 +328,14 @@ test "a signal doesn't stop a hunt from saving its game on a slow disk" with sce
   with_tool(() => {
     hunt = signaled_hunt(:slow(100ms))
     expect hunt.exit_code() == 0
-    expect hunt.stdout().ends_with("\n26 moves, with disjoint lines of 4 dots\n")
+    expect hunt.stdout().ends_with(Attempt.long.ending())
     expect run_command("show best") == CommandResult { stdout: hunt.stdout() }
   })
 }
 
-// Runs a hunt on the dots of `small_puzzle`.
+// Runs a hunt that's long enough to find the small puzzle's longest game.
 fn small_hunt(options: Str) -> CommandResult {
-  write_file("start.txt", "oooo.\n....o\noo..o\n....o\n")
+  write_file("start.txt", small_drawing)
   run_command("hunt --start start.txt --line 4 --playouts 3000 --searches 2 --seed 1 {options}")
 }
 
@@ -332,6 +346,7 @@ const dead_end_record = `{"length":2,`
   + `{"dot":{"x":4,"y":0},"line":{"x":1,"y":0,"direction":"east"}},`
   + `{"dot":{"x":4,"y":4},"line":{"x":4,"y":1,"direction":"south"}}]}`
 
+// The longest game of the small puzzle that begins at the left.
 const three_moves_diagram = """
    1---o---o---o---o---2---3
                        |
@@ -388,9 +403,9 @@ test "the given game wins a tie with the hunt's own, and loses one to the record
     hunt = "hunt --start dots --line 4 --playouts 3000 --searches 2 --seed 1"
       + " --opening mine.txt --keep 0"
     expect run_command(hunt).stdout == "{diagram}\n1 move, with touching lines of 4 dots\n"
-    expect run_command("{hunt} --disjoint --record row.json").stdout
-      == run_command("show row.json").stdout
-    expect run_command("moves row.json").stdout == "1. 3,0 on 0,0 to 3,0\n"
+    expect run_command("{hunt} --disjoint --record three.json").stdout
+      == run_command("show three.json").stdout
+    expect run_command("moves three.json").stdout == "1. 3,0 on 0,0 to 3,0\n"
   })
 }
 
@@ -547,7 +562,7 @@ test "a hunt draws and saves the longest of the record, the given game and its o
   given = random_game(cross(4, false), seed, 35)
   keep = Int(count) % (given.length() + 1)
   with_tool(() => {
-    hunt = "hunt --line 4 --disjoint --playouts 1 --searches 1 --seed {seed}"
+    hunt = cross_command(seed)
     write_file("kept", listing.write(given)[..keep].join("\n"))
     expect run_command("{hunt} --opening kept --record own").exit_code == 0
     own = saved_game("own")
@@ -564,21 +579,20 @@ test "a hunt draws and saves the longest of the record, the given game and its o
   })
 }
 
-// This lengthens the game of `Attempt.short`, in the file that it reads it from.
-const improving = "hunt --line 4 --disjoint --playouts 20 --searches 1 --seed 1"
-  + " --opening best --keep 5 --record best"
-
 test "whatever fails, a record that's improved in place is the old one or the new one"
     with scenarios {
   with_tool(() => {
     expect run_command(Attempt.short.command()).exit_code == 0
+
+    // This lengthens that game, in the file that it reads it from.
+    improving = "{cross_command(1, playouts: 20)} --opening best --keep 5 --record best"
     check_all_or_nothing(improving, reads: ["show best"])
   })
 }
 
 test "two hunts at once keep the longer of the games that they're given" with scenarios {
   with_tool(() => {
-    write_file("start.txt", "oooo.\n....o\noo..o\n....o\n")
+    write_file("start.txt", small_drawing)
     write_file("short", dead_end_record)
     write_file("long", longest_list)
     hunt = "hunt --start start.txt --line 4 --record best --opening"
@@ -670,7 +684,7 @@ test "a try with no moves is an empty file" with scenarios {
 test "a try can replace the list that it started from" with scenarios {
   with_tool(() => {
     write_file("try.txt", longest_list)
-    write_file("dots", "oooo.\n....o\noo..o\n....o\n")
+    write_file("dots", small_drawing)
     hunt =
       "hunt --start dots --line 4 --playouts 1 --searches 1 --seed 1 --opening try.txt --keep 1"
     expect run_command("{hunt} --found other.txt").stdout == longest_diagram
@@ -689,7 +703,7 @@ test "a try is the hunt's own game, whatever it had to beat, and changes nothing
   given = random_game(cross(4, false), seed, 35)
   keep = Int(count) % (given.length() + 1)
   with_tool(() => {
-    hunt = "hunt --line 4 --disjoint --playouts 2 --searches 3 --seed {seed}"
+    hunt = cross_command(seed, playouts: 2, searches: 3)
     write_file("kept", listing.write(given)[..keep].join("\n"))
     expect run_command("{hunt} --opening kept --record own").exit_code == 0
 
@@ -705,7 +719,8 @@ test "a try is the hunt's own game, whatever it had to beat, and changes nothing
 }
 
 test "a try never replaces a record, even a damaged one" with scenarios {
-  contents = each(longest_record, row_record, "\u{feff}\n {longest_record}", longest_record[..50])
+  contents =
+    each(longest_record, row_of_three_record, "\u{feff}\n {longest_record}", longest_record[..50])
   with_tool(() => {
     write_file("best.json", contents)
     expect small_hunt("--found best.json")
@@ -715,13 +730,13 @@ test "a try never replaces a record, even a damaged one" with scenarios {
 }
 
 // Runs a hunt on a row of four dots, which has one move.
-fn row_hunt(options: Str) -> CommandResult {
+fn row_of_four_hunt(options: Str) -> CommandResult {
   write_file("start.txt", "oooo\n")
   run_command("hunt --start start.txt --playouts 50 --searches 1 --seed 1 {options}")
 }
 
-const row_diagram = " o---o---o---o---1\n\n1 move, with touching lines of 5 dots\n"
-const row_list = "1. 4,0 on 0,0 to 4,0\n"
+const row_of_four_diagram = " o---o---o---o---1\n\n1 move, with touching lines of 5 dots\n"
+const row_of_four_list = "1. 4,0 on 0,0 to 4,0\n"
 
 fn not_a_list(path: Str) -> CommandResult {
   failure(2, "{path}: it isn't a list of moves, so --found can't replace it")
@@ -743,17 +758,17 @@ test "a try doesn't replace a record with a comment or in UTF-16, or a page of n
 
   with_tool(() => {
     write_file("old.json", contents)
-    expect row_hunt("--found old.json --record new.json") == not_a_list("old.json")
+    expect row_of_four_hunt("--found old.json --record new.json") == not_a_list("old.json")
     expect read_file_bytes("old.json") == contents and read_file("new.json") is none
   })
 }
 
 test "a record with a comment above it is neither replaced nor taken as an opening" with scenarios {
   with_tool(() => {
-    expect row_hunt("--record best").exit_code == 0
+    expect row_of_four_hunt("--record best").exit_code == 0
     write_file("old.json", "# mine\n" + (read_file("best") else panic("no record")))
-    expect row_hunt("--found old.json") == not_a_list("old.json")
-    expect row_hunt("--opening old.json")
+    expect row_of_four_hunt("--found old.json") == not_a_list("old.json")
+    expect row_of_four_hunt("--opening old.json")
       == failure(1, "old.json: line 2: expected a move, such as 1. 4,0 on 0,0 to 4,0")
   })
 }
@@ -767,9 +782,9 @@ test "a try replaces another puzzle's list, even an illegal one" with scenarios 
     )
 
     for options in ["--opening mine.txt --found try.txt", "--opening try.txt --keep 1"] {
-      result = row_hunt(options)
-      expect result.exit_code == 0 and result.stdout == row_diagram
-      expect read_file("try.txt") == row_list
+      result = row_of_four_hunt(options)
+      expect result.exit_code == 0 and result.stdout == row_of_four_diagram
+      expect read_file("try.txt") == row_of_four_list
     }
   })
 }
@@ -778,9 +793,9 @@ test "a list whose lines end in a bare CR is neither an opening nor replaced" wi
   contents = "# mine\r1. 4,0 on 0,0 to 4,0\r"
   with_tool(() => {
     write_file("cr.txt", contents)
-    expect row_hunt("--opening cr.txt")
+    expect row_of_four_hunt("--opening cr.txt")
       == failure(1, "cr.txt: line 1: lines must end in LF or CRLF")
-    expect row_hunt("--found cr.txt") == not_a_list("cr.txt")
+    expect row_of_four_hunt("--found cr.txt") == not_a_list("cr.txt")
     expect read_file("cr.txt") == contents
   })
 }
@@ -819,7 +834,7 @@ type WordIndex = Int where 1 <= it <= 5
 fn OtherLine.written(self) -> List<u8> {
   move = "12. -4,10 on 0,10 to -4,10"
   match self {
-    :record => concat([row_record])
+    :record => concat([row_of_three_record])
     :words(before) => concat([if before == '#' { ['x'] } else { [before] }, "notes # to keep"])
     :move_without(word) => {
       var words = move.words().list()
@@ -850,9 +865,9 @@ test "a try replaces any list, and no file that has another kind of line" (
 
   with_tool(() => {
     write_file("mine", contents)
-    result = row_hunt("--found mine")
+    result = row_of_four_hunt("--found mine")
     if other is none {
-      expect result.exit_code == 0 and read_file("mine") == row_list
+      expect result.exit_code == 0 and read_file("mine") == row_of_four_list
     } else {
       expect result.exit_code == 2 and read_file_bytes("mine") == contents
       expect result.stdout == "" and result.stderr.starts_with("morpion: mine: ")
@@ -879,7 +894,8 @@ test "notes that appear during a hunt are left alone, and it still saves and dra
     if is_during_hunt == true {
       expect hunt.exit_code() == 2 and read_file("mine") == "notes\n"
       expect hunt.stderr().ends_with(not_a_list("mine").stderr)
-      expect hunt.stdout().ends_with(long_ending) and saved_game("best").length() == 26
+      expect hunt.stdout().ends_with(Attempt.long.ending())
+        and saved_game("best").length() == Attempt.long.length
     }
   })
 }
@@ -923,7 +939,7 @@ test "a try can't go in the hunt's record or its start, however they're spelled"
       == failure(2, "{before}best: --found and --record can't be the same file")
     expect small_hunt("--record best --found {before}start.txt")
       == failure(2, "{before}start.txt: --found and --start can't be the same file")
-    expect read_file("best") == saved and read_file("start.txt") == "oooo.\n....o\noo..o\n....o\n"
+    expect read_file("best") == saved and read_file("start.txt") == small_drawing
   })
 }
 
@@ -931,11 +947,11 @@ test "a hunt that's refused neither changes nor creates its try" with scenarios 
   (options, exit_code) = each(
     ("--levels 0", 2),
     ("--opening gone", 2),
-    ("--opening row.json", 1),
+    ("--opening three.json", 1),
     ("--opening mine --keep 9", 2),
-    ("--record row.json", 1),
+    ("--record three.json", 1),
     ("--record nowhere/best", 2),
-    ("--opening mine --record row.json", 1),
+    ("--opening mine --record three.json", 1),
   )
 
   with_tool(() => {
@@ -950,14 +966,13 @@ test "a hunt that's refused neither changes nor creates its try" with scenarios 
 test "whatever fails, a try is the old list or the new one" with scenarios {
   with_tool(() => {
     if each(false, true) { write_file("try", longest_list) }
-    check_all_or_nothing("hunt --line 4 --disjoint --playouts 1 --searches 1 --seed 1 --found try")
+    check_all_or_nothing(Attempt.medium.command("--found try"))
   })
 }
 
 test "two hunts at once leave one of their tries" with scenarios {
   with_tool(() => {
-    hunt = "hunt --line 4 --disjoint --playouts 1 --searches 1 --found try --seed"
-    check_concurrent("{hunt} {Attempt.long.seed}", "{hunt} {Attempt.short.seed}")
+    check_concurrent(Attempt.long.command("--found try"), Attempt.short.command("--found try"))
   })
 }
 
@@ -966,7 +981,7 @@ test "a try never replaces a record that another hunt starts meanwhile" with sce
     (trying, recording) = sim.pause_at_file_operation(
       each(1..=60),
       1m,
-      () => run_command("hunt --line 4 --disjoint --playouts 1 --searches 1 --seed 1 --found best"),
+      () => run_command(Attempt.medium.command("--found best")),
       _ => run_command(Attempt.long.command()),
     )
 
@@ -978,19 +993,18 @@ test "a try never replaces a record that another hunt starts meanwhile" with sce
   })
 }
 
-const long_ending = "\n26 moves, with disjoint lines of 4 dots\n"
-
-// Checks that the try is the game of `Attempt.long`.
+// Checks that the try is the game of `Attempt.long`. That's played again into a record of its own,
+// since the first hunt's may be on a stalled disk, or hold another game.
 fn expect_long_try() {
-  expect run_command("{Attempt.long.command()}.json").exit_code == 0
-  expect read_file("tries/try") == run_command("moves best.json").stdout
+  expect run_command(Attempt.long.command("--record again")).exit_code == 0
+  expect read_file("tries/try") == run_command("moves again").stdout
 }
 
 test "a hunt that's ended by a signal writes its try, even on a slow disk" with scenarios {
   with_tool(() => {
     write_file("tries/try", longest_list)
     hunt = signaled_hunt(:slow(100ms), "--found tries/try", 120)
-    expect hunt.exit_code() == 0 and hunt.stdout().ends_with(long_ending)
+    expect hunt.exit_code() == 0 and hunt.stdout().ends_with(Attempt.long.ending())
     expect_long_try()
   })
 }
@@ -1002,7 +1016,7 @@ test "a hunt that gives up on its record still writes its try, if it searched" w
     hunt = signaled_hunt(:stalled("best"), "--found tries/try", 120)
     expect hunt.exit_code() is not none
     if hunt.stderr().contains("hunting with") {
-      expect hunt.stdout().ends_with(long_ending)
+      expect hunt.stdout().ends_with(Attempt.long.ending())
       expect_long_try()
     } else {
       expect hunt.stdout() == "" and read_file("tries/try") == longest_list
@@ -1018,7 +1032,8 @@ test "a hunt that gives up on its try still saves and draws, and exits with 2" w
     if hunt.stderr().contains("hunting with") {
       is_late = hunt.stderr().ends_with("morpion: tries/try: gave up waiting to save it\n")
       expect hunt.exit_code() == if is_late { 2 } else { 0 }
-      expect hunt.stdout().ends_with(long_ending) and saved_game("best").length() == 26
+      expect hunt.stdout().ends_with(Attempt.long.ending())
+        and saved_game("best").length() == Attempt.long.length
     }
   })
 }

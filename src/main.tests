@@ -13,68 +13,20 @@ import ./game { Line, Move }
 import ./helpers { cross, drawn, random_game }
 import ./listing
 import ./puzzle { Point }
-
-// One move on a row of three dots, which leaves no other.
-const row_of_three_record =
-  `{"length":1,"puzzle":{"line_length":4,"lines_may_touch":false,"start":[`
-    + `{"x":0,"y":0},{"x":1,"y":0},{"x":2,"y":0}]},`
-    + `"moves":[{"dot":{"x":3,"y":0},"line":{"x":0,"y":0,"direction":"east"}}]}`
-
-// The small puzzle has nine starting dots, for touching lines of four.
-const small_drawing = "oooo.\n....o\noo..o\n....o\n"
-
-// The same puzzle, as it is in a record.
-const small_puzzle = `"puzzle":{"line_length":4,"lines_may_touch":true,"start":[`
-  + `{"x":0,"y":0},{"x":1,"y":0},{"x":2,"y":0},{"x":3,"y":0},{"x":4,"y":1},`
-  + `{"x":0,"y":2},{"x":1,"y":2},{"x":4,"y":2},{"x":4,"y":3}]}`
-
-// The longest game that the small puzzle has.
-const longest_record = `{"length":8,`
-  + small_puzzle
-  + `,"moves":[`
-  + `{"dot":{"x":4,"y":0},"line":{"x":1,"y":0,"direction":"east"}},`
-  + `{"dot":{"x":4,"y":-1},"line":{"x":4,"y":-1,"direction":"south"}},`
-  + `{"dot":{"x":2,"y":1},"line":{"x":1,"y":2,"direction":"northeast"}},`
-  + `{"dot":{"x":3,"y":2},"line":{"x":1,"y":0,"direction":"southeast"}},`
-  + `{"dot":{"x":2,"y":2},"line":{"x":0,"y":2,"direction":"east"}},`
-  + `{"dot":{"x":2,"y":-1},"line":{"x":2,"y":-1,"direction":"south"}},`
-  + `{"dot":{"x":5,"y":2},"line":{"x":2,"y":-1,"direction":"southeast"}},`
-  + `{"dot":{"x":6,"y":2},"line":{"x":3,"y":2,"direction":"east"}}]}`
-  + "\n"
-
-const longest_list = """
-  1. 4,0 on 1,0 to 4,0
-  2. 4,-1 on 4,-1 to 4,2
-  3. 2,1 on 1,2 to 4,-1
-  4. 3,2 on 1,0 to 4,3
-  5. 2,2 on 0,2 to 3,2
-  6. 2,-1 on 2,-1 to 2,2
-  7. 5,2 on 2,-1 to 5,2
-  8. 6,2 on 3,2 to 6,2
-
-  """
-
-const longest_diagram = """
-           6       2
-           | \\   / |
-   o   o---o---o---1
-         \\ | /   \\ |
-           3       o
-         / | \\     | \\
-   o---o---5---4---o---7---8
-                 \\
-                   o
-
-  8 moves, with touching lines of 4 dots
-
-  """
-
-fn with_tool(scene: fn()) {
-  scenarios.run(main, autostart: false, files: [("three.json", row_of_three_record)], scene)
+import ./commands/runs { Attempt, cross_command, cross_ending, failure }
+import ./commands/runs { not_a_list, row_of_four_hunt, saved_game, small_hunt }
+import ./commands/samples {
+  dead_end_diagram, dead_end_record, longest_diagram, longest_list, longest_record,
+  row_of_four_diagram,
+}
+import ./commands/samples {
+  row_of_four_list, row_of_three_record, small_drawing, small_puzzle, three_moves_diagram,
+  three_moves_list,
 }
 
-fn failure(exit_code: Int, message: Str) -> CommandResult {
-  CommandResult { exit_code, stderr: "morpion: {message}\n" }
+// The machine starts with one file, which is the record for a row of three dots.
+fn with_tool(scene: fn()) {
+  scenarios.run(main, autostart: false, files: [("three.json", row_of_three_record)], scene)
 }
 
 test "show draws a record" with scenarios {
@@ -211,26 +163,6 @@ test "hunt refuses a puzzle that it can't play" with scenarios {
   })
 }
 
-// The command for a hunt on the cross, with disjoint lines of four.
-fn cross_command(seed: Int, playouts: Int = 1, searches: Int = 1) -> Text {
-  "hunt --line 4 --disjoint --playouts {playouts} --searches {searches} --seed {seed}"
-}
-
-// The last line that such a hunt prints.
-fn cross_ending(length: Int) -> Text { "\n{length} moves, with disjoint lines of 4 dots\n" }
-
-// Each of these seeds plays one random game on that cross, of a known length.
-table Attempt | seed: Int | length: Int {
-  short       | 3         | 20
-  medium      | 1         | 24
-  also_medium | 4         | 24
-  long        | 6         | 26
-}
-
-fn Attempt.command(self, files: Str = "--record best") -> Text { "{cross_command(@seed)} {files}" }
-
-fn Attempt.ending(self) -> Text { cross_ending(@length) }
-
 test "the record only gets longer, and each hunt draws it" (attempts: List<Attempt>)
     with scenarios {
   with_tool(() => {
@@ -332,35 +264,6 @@ test "a signal doesn't stop a hunt from saving its game on a slow disk" with sce
     expect run_command("show best") == CommandResult { stdout: hunt.stdout() }
   })
 }
-
-// Runs a hunt that's long enough to find the small puzzle's longest game.
-fn small_hunt(options: Str) -> CommandResult {
-  write_file("start.txt", small_drawing)
-  run_command("hunt --start start.txt --line 4 --playouts 3000 --searches 2 --seed 1 {options}")
-}
-
-// Two moves that leave no other. The longest game begins with the first of them.
-const dead_end_record = `{"length":2,`
-  + small_puzzle
-  + `,"moves":[`
-  + `{"dot":{"x":4,"y":0},"line":{"x":1,"y":0,"direction":"east"}},`
-  + `{"dot":{"x":4,"y":4},"line":{"x":4,"y":1,"direction":"south"}}]}`
-
-// The longest game of the small puzzle that begins at the left.
-const three_moves_diagram = """
-   1---o---o---o---o---2---3
-                       |
-                       o
-                       |
-       o   o           o
-                       |
-                       o
-
-  3 moves, with touching lines of 4 dots
-
-  """
-
-const three_moves_list = "1. -1,0 on -1,0 to 2,0\n2. 4,0 on 4,0 to 4,3\n3. 5,0 on 2,0 to 5,0\n"
 
 test "a hunt keeps a list's moves, though a longer game begins otherwise" with scenarios {
   with_tool(() => {
@@ -493,10 +396,6 @@ test "a list can't be its own record" with scenarios {
     result = small_hunt("--opening mine --record mine")
     expect result.exit_code == 1 and result.stdout == "" and read_file("mine") == longest_list
   })
-}
-
-fn saved_game(path: Str) -> Game {
-  Record.decode(read_file(path) else panic("no record")).replay()
 }
 
 test "a seed gives the same game from a list or a record, whatever order its dots are in" (
@@ -633,21 +532,6 @@ test "a try is the search's own game, though the given one wins their tie" with 
   })
 }
 
-const dead_end_diagram = """
-   o   o---o---o---1
-
-                   o
-                   |
-   o   o           o
-                   |
-                   o
-                   |
-                   2
-
-  2 moves, with touching lines of 4 dots
-
-  """
-
 test "a try is the kept moves if they leave nothing to search" with scenarios {
   with_tool(() => {
     write_file("mine.txt", "# stuck after two\n4,0 on 4,0 to 1,0\n4,4 on 4,1 to 4,4\n")
@@ -727,19 +611,6 @@ test "a try never replaces a record, even a damaged one" with scenarios {
       == failure(2, "best.json: it's a record, so --found can't replace it")
     expect read_file("best.json") == contents
   })
-}
-
-// Runs a hunt on a row of four dots, which has one move.
-fn row_of_four_hunt(options: Str) -> CommandResult {
-  write_file("start.txt", "oooo\n")
-  run_command("hunt --start start.txt --playouts 50 --searches 1 --seed 1 {options}")
-}
-
-const row_of_four_diagram = " o---o---o---o---1\n\n1 move, with touching lines of 5 dots\n"
-const row_of_four_list = "1. 4,0 on 0,0 to 4,0\n"
-
-fn not_a_list(path: Str) -> CommandResult {
-  failure(2, "{path}: it isn't a list of moves, so --found can't replace it")
 }
 
 fn as_utf16(ascii: Str) -> List<u8> {

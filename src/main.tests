@@ -1,490 +1,8 @@
-// These tests run the real main on a simulated machine.
-import file_details
-import sim
-import unix { SignalKind }
-import server/scenarios {
-  CommandResult, DiskFault, HostProcess, check_all_or_nothing, check_concurrent,
-}
-import server/scenarios {
-  main_host, read_file, read_file_bytes, run_command, start_command, write_file,
-}
-import ./helpers { cross, random_game }
-import ./listing
-import ./commands/runs {
-  Attempt, cross_command, failure, not_a_list, row_of_four_hunt, saved_game, small_hunt,
-}
-import ./commands/samples {
-  dead_end_diagram, dead_end_record, longest_diagram, longest_list, longest_record,
-}
-import ./commands/samples {
-  row_of_four_diagram, row_of_four_list, row_of_three_record, small_drawing, three_moves_diagram,
-  three_moves_list,
-}
+// Runs the real main on a simulated machine. The tests that do so are in commands/, by subject.
+import server/scenarios
+import ./commands/samples { row_of_three_record }
 
 // The machine starts with one file, which is the record for a row of three dots.
 pub fn with_tool(scene: fn()) {
   scenarios.run(main, autostart: false, files: [("three.json", row_of_three_record)], scene)
-}
-
-test "Ctrl-C ends a hunt that's waiting for a suspended hunt's lock" with scenarios {
-  with_tool(() => {
-    _ = sim.pause_at_file_operation(
-      each(1..=20),
-      1h,
-      () => run_command(Attempt.short.command()),
-      _ => {
-        waiting = start_command(Attempt.long.command())
-        if waiting.wait_for_exit(1s) is none { waiting.signal(:int) }
-        expect waiting.wait_for_exit(1m) is not none
-      },
-    )
-  })
-}
-
-// Signals a hunt just before each of its file operations in turn, as the disk takes on this fault.
-fn signaled_hunt(fault: DiskFault, options: Str = "", last_operation: Int = 40) -> HostProcess {
-  (operation, signal) = (each(1..=last_operation), each(SignalKind.int, :term, :hup))
-  hunt = start_command("{Attempt.long.command()} {options}")
-  (_, paused) = sim.pause_at_file_operation(
-    operation,
-    1s,
-    () => hunt.wait_for_exit(15s),
-    _ => {
-      scenarios.set_disk_fault(fault, optional: true)
-      hunt.signal(signal)
-    },
-  )
-
-  if operation == 1 { expect paused is not none }
-  if operation == last_operation { expect paused is none }  // So no operation was left out.
-  hunt
-}
-
-test "a signal ends a hunt whose disk has stalled, and the game that it found is drawn"
-    with scenarios {
-  with_tool(() => {
-    hunt = signaled_hunt(:stalled("."))
-    expect hunt.exit_code() is not none
-    expect hunt.stdout().contains("{Attempt.long.length} moves")
-      == hunt.stderr().contains("found a game")
-  })
-}
-
-test "a signal doesn't stop a hunt from saving its game on a slow disk" with scenarios {
-  with_tool(() => {
-    hunt = signaled_hunt(:slow(100ms))
-    expect hunt.exit_code() == 0
-    expect hunt.stdout().ends_with(Attempt.long.ending())
-    expect run_command("show best") == CommandResult { stdout: hunt.stdout() }
-  })
-}
-
-test "a try that falls short of the record replaces a longer list, and can be hunted from"
-    with scenarios {
-  with_tool(() => {
-    write_file("best.json", longest_record)
-    write_file("mine.txt", "1. -1,0 on -1,0 to 2,0\n")
-    write_file("try.txt", longest_list)
-    result = small_hunt("--opening mine.txt --record best.json --found try.txt")
-    expect result.exit_code == 0 and result.stdout == longest_diagram
-    expect read_file("best.json") == longest_record and read_file("try.txt") == three_moves_list
-
-    expect small_hunt("--opening best.json --keep 9 --found try.txt")
-      == failure(2, "--keep is 9, but the game has 8 moves")
-    expect read_file("try.txt") == three_moves_list
-
-    again = small_hunt("--opening try.txt --keep 3")
-    expect again.exit_code == 0 and again.stdout == three_moves_diagram
-  })
-}
-
-test "a try is the search's own game, though the given one wins their tie" with scenarios {
-  with_tool(() => {
-    write_file("dots", "ooo{".".repeat(60)}o\n")
-    write_file("mine.txt", "1. -1,0 on -1,0 to 2,0\n")
-    hunt = "hunt --start dots --line 4 --playouts 3000 --searches 2 --seed 1"
-    ending = "o\n\n1 move, with touching lines of 4 dots\n"
-    result = run_command("{hunt} --opening mine.txt --keep 0 --found try.txt")
-    expect result.exit_code == 0 and result.stdout == " 1---o---o---o{" ".repeat(243)}{ending}"
-
-    again = run_command("{hunt} --opening try.txt --keep 1")
-    expect again.exit_code == 0 and again.stdout == " o---o---o---1{" ".repeat(239)}{ending}"
-  })
-}
-
-test "a try is the kept moves if they leave nothing to search" with scenarios {
-  with_tool(() => {
-    write_file("mine.txt", "# stuck after two\n4,0 on 4,0 to 1,0\n4,4 on 4,1 to 4,4\n")
-    for options in ["--opening mine.txt --found try.txt", "--opening try.txt --keep 2"] {
-      result = small_hunt(options)
-      expect result.exit_code == 0 and result.stdout == dead_end_diagram
-      expect read_file("try.txt") == "1. 4,0 on 1,0 to 4,0\n2. 4,4 on 4,1 to 4,4\n"
-    }
-  })
-}
-
-test "a try has only the kept moves, if the given game can only go on past the paper"
-    with scenarios {
-  with_tool(() => {
-    write_file("dots", "..o\n.o\no{"\n".repeat(61)}{".".repeat(63)}o\n")
-    write_file("mine.txt", "1. 3,-1 on 0,2 to 3,-1\n")
-    result = run_command("hunt --start dots --line 4 --opening mine.txt --keep 0 --found try")
-    expect result.stderr.contains("nothing to search") and result.stdout.contains("\n1 move, with")
-    expect result.exit_code == 0 and read_file("try") == ""
-  })
-}
-
-test "a try with no moves is an empty file" with scenarios {
-  with_tool(() => {
-    write_file("dots", "o")
-    if each(false, true) { write_file("try", longest_list) }
-    hunt = "hunt --start dots --playouts 1"
-    expect run_command("{hunt} --found try").exit_code == 0 and read_file("try") == ""
-    expect run_command("{hunt} --opening try --found again").exit_code == 0
-    expect read_file("again") == ""
-  })
-}
-
-test "a try can replace the list that it started from" with scenarios {
-  with_tool(() => {
-    write_file("try.txt", longest_list)
-    write_file("dots", small_drawing)
-    hunt =
-      "hunt --start dots --line 4 --playouts 1 --searches 1 --seed 1 --opening try.txt --keep 1"
-    expect run_command("{hunt} --found other.txt").stdout == longest_diagram
-    expect run_command("{hunt} --found try.txt").stdout == longest_diagram
-    expect read_file("try.txt") == read_file("other.txt") and read_file("try.txt") != longest_list
-  })
-}
-
-// A hunt that's given only the kept moves, and a new record, saves its own game there.
-test "a try is the hunt's own game, whatever it had to beat, and changes nothing else" (
-  seed: Int,
-  saved_length: u8,
-  count: u8,
-) with scenarios {
-  saved = Record.of(random_game(cross(4, false), seed +% 1, saved_length % 32)).encode()
-  given = random_game(cross(4, false), seed, 35)
-  keep = Int(count) % (given.length() + 1)
-  with_tool(() => {
-    hunt = cross_command(seed, playouts: 2, searches: 3)
-    write_file("kept", listing.write(given)[..keep].join("\n"))
-    expect run_command("{hunt} --opening kept --record own").exit_code == 0
-
-    write_file("given", Record.of(given).encode())
-    write_file("best", saved)
-    write_file("same", saved)
-    from_given = "{hunt} --opening given --keep {keep}"
-    expect run_command("{from_given} --record best --found try")
-      == run_command("{from_given} --record same")
-    expect read_file("best") == read_file("same")
-    expect read_file("try") == run_command("moves own").stdout
-  })
-}
-
-test "a try never replaces a record, even a damaged one" with scenarios {
-  contents =
-    each(longest_record, row_of_three_record, "\u{feff}\n {longest_record}", longest_record[..50])
-  with_tool(() => {
-    write_file("best.json", contents)
-    expect small_hunt("--found best.json")
-      == failure(2, "best.json: it's a record, so --found can't replace it")
-    expect read_file("best.json") == contents
-  })
-}
-
-fn as_utf16(ascii: Str) -> List<u8> {
-  var contents: List<u8> = [0xff, 0xfe]
-  for byte in ascii.bytes { contents.put_le16(u16(byte)) }
-  contents
-}
-
-test "a try doesn't replace a record with a comment or in UTF-16, or a page of notes"
-    with scenarios {
-  contents = each(
-    concat(["# mine\n", longest_record]),
-    as_utf16(longest_record),
-    concat(["# Ideas\n\nStart on the left.\n"]),
-  )
-
-  with_tool(() => {
-    write_file("old.json", contents)
-    expect row_of_four_hunt("--found old.json --record new.json") == not_a_list("old.json")
-    expect read_file_bytes("old.json") == contents and read_file("new.json") is none
-  })
-}
-
-test "a record with a comment above it is neither replaced nor taken as an opening" with scenarios {
-  with_tool(() => {
-    expect row_of_four_hunt("--record best").exit_code == 0
-    write_file("old.json", "# mine\n" + (read_file("best") else panic("no record")))
-    expect row_of_four_hunt("--found old.json") == not_a_list("old.json")
-    expect row_of_four_hunt("--opening old.json")
-      == failure(1, "old.json: line 2: expected a move, such as 1. 4,0 on 0,0 to 4,0")
-  })
-}
-
-test "a try replaces another puzzle's list, even an illegal one" with scenarios {
-  with_tool(() => {
-    write_file("mine.txt", "# mine\r\n1. 4,0 on 0,0 to 4,0\r\n")
-    write_file(
-      "try.txt",
-      "# from another puzzle \{\r\n\r\n7. 9,9 on 9,9 to 9,6  # not legal here\r\n-1,2 on 2,2 to -1,2",
-    )
-
-    for options in ["--opening mine.txt --found try.txt", "--opening try.txt --keep 1"] {
-      result = row_of_four_hunt(options)
-      expect result.exit_code == 0 and result.stdout == row_of_four_diagram
-      expect read_file("try.txt") == row_of_four_list
-    }
-  })
-}
-
-test "a list whose lines end in a bare CR is neither an opening nor replaced" with scenarios {
-  contents = "# mine\r1. 4,0 on 0,0 to 4,0\r"
-  with_tool(() => {
-    write_file("cr.txt", contents)
-    expect row_of_four_hunt("--opening cr.txt")
-      == failure(1, "cr.txt: line 1: lines must end in LF or CRLF")
-    expect row_of_four_hunt("--found cr.txt") == not_a_list("cr.txt")
-    expect read_file("cr.txt") == contents
-  })
-}
-
-// A line that a list may have. Its move needn't be legal, straight or rightly numbered.
-type ListLine =
-  | blank
-  | comment(List<u8>)
-  | move(number: i128?, points: [(i128, i128); 3], has_comment: Bool)
-
-fn ListLine.written(self) -> List<u8> {
-  match self {
-    :blank => concat([" \t"])
-    :comment(bytes) => concat([" #", bytes.filter(byte => byte is not '\n' | '\r')])
-    :move(number, points, has_comment) => {
-      written = points.map(((x, y)) => "{x},{y}")
-      label = number.map(stated => "{stated}. ") else ""
-      concat([
-        "{label}{written[0]} on\t{written[1]}  to {written[2]}",
-        if has_comment { "# \{" } else { "" },
-      ])
-    }
-  }
-}
-
-// A line that no list has.
-type OtherLine =
-  | record
-  | words(before: u8)
-  | move_without(word: WordIndex)
-  | move_with_letter(position: u8)
-
-// Any word of a move but its number, which may be left out.
-type WordIndex = Int where 1 <= it <= 5
-
-fn OtherLine.written(self) -> List<u8> {
-  move = "12. -4,10 on 0,10 to -4,10"
-  match self {
-    :record => concat([row_of_three_record])
-    :words(before) => concat([if before == '#' { ['x'] } else { [before] }, "notes # to keep"])
-    :move_without(word) => {
-      var words = move.words().list()
-      _ = words.remove(word)
-      concat([words.join(" ")])
-    }
-    :move_with_letter(position) => {
-      at = Int(position) % (move.size + 1)
-      concat([move[..at], "x", move[at..]])
-    }
-  }
-}
-
-test "a try replaces any list, and no file that has another kind of line" (
-  before: List<ListLine>,
-  other: OtherLine?,
-  after: List<ListLine>,
-  has_mark: Bool,
-  is_crlf: Bool,
-) with scenarios {
-  var lines = before.map(line => line.written())
-  if other is some(line) { lines.push(line.written()) }
-  lines.append(after.map(line => line.written()))
-  contents = concat([
-    if has_mark { "\u{feff}" } else { "" },
-    lines.join(if is_crlf { "\r\n" } else { "\n" }),
-  ])
-
-  with_tool(() => {
-    write_file("mine", contents)
-    result = row_of_four_hunt("--found mine")
-    if other is none {
-      expect result.exit_code == 0 and read_file("mine") == row_of_four_list
-    } else {
-      expect result.exit_code == 2 and read_file_bytes("mine") == contents
-      expect result.stdout == "" and result.stderr.starts_with("morpion: mine: ")
-    }
-  })
-}
-
-test "notes that appear during a hunt are left alone, and it still saves and draws" with scenarios {
-  with_tool(() => {
-    hunt = start_command("{Attempt.long.command()} --found mine")
-    (_, is_during_hunt) = sim.pause_at_file_operation(
-      each(1..=120),
-      1s,
-      () => hunt.wait_for_exit(15s),
-      _ => {
-        // Once the try's own write has begun, another program can't count on its lock.
-        is_searching =
-          hunt.stderr().contains("hunting with") and not hunt.stderr().contains("stopped")
-        if is_searching { write_file("mine", "notes\n") }
-        is_searching
-      },
-    )
-
-    if is_during_hunt == true {
-      expect hunt.exit_code() == 2 and read_file("mine") == "notes\n"
-      expect hunt.stderr().ends_with(not_a_list("mine").stderr)
-      expect hunt.stdout().ends_with(Attempt.long.ending())
-        and saved_game("best").length() == Attempt.long.length
-    }
-  })
-}
-
-fn set_mode(path: Path, mode: Int) {
-  main_host().edit_disk((edit disk) => {
-    with Fs, Disk, FileInfo, FileControl = edit disk {
-      file_details.chmod(path, mode) catch e { panic("{e}") }
-    }
-  })
-}
-
-test "a file that can't take a try is refused, before anything is searched or saved"
-    with scenarios {
-  (path, reason) = each(
-    ("nowhere/try.txt", "no such file or folder"),
-    ("tries", "it's a folder"),
-    ("tries/old/try.txt", "it isn't a folder"),
-    ("tries/old", "access is denied"),
-    ("locked/try.txt", "access is denied"),
-  )
-
-  with_tool(() => {
-    write_file("tries/old", longest_list)
-    write_file("locked/other", "")
-    set_mode("tries/old", 0o444)
-    set_mode("locked", 0o555)
-
-    result = small_hunt("--record new.json --found {path}")
-    expect result == failure(2, "\"{path}\": {reason}")
-    expect read_file("new.json") is none and read_file("tries/old") == longest_list
-  })
-}
-
-test "a try can't go in the hunt's record or its start, however they're spelled" with scenarios {
-  before = each("", "./")
-  with_tool(() => {
-    if each(false, true) { write_file("best", dead_end_record) }
-    saved = read_file("best")
-    expect small_hunt("--record best --found {before}best")
-      == failure(2, "{before}best: --found and --record can't be the same file")
-    expect small_hunt("--record best --found {before}start.txt")
-      == failure(2, "{before}start.txt: --found and --start can't be the same file")
-    expect read_file("best") == saved and read_file("start.txt") == small_drawing
-  })
-}
-
-test "a hunt that's refused neither changes nor creates its try" with scenarios {
-  (options, exit_code) = each(
-    ("--levels 0", 2),
-    ("--opening gone", 2),
-    ("--opening three.json", 1),
-    ("--opening mine --keep 9", 2),
-    ("--record three.json", 1),
-    ("--record nowhere/best", 2),
-    ("--opening mine --record three.json", 1),
-  )
-
-  with_tool(() => {
-    write_file("mine", longest_list)
-    if each(false, true) { write_file("try", three_moves_list) }
-    before = read_file("try")
-    result = small_hunt("{options} --found try")
-    expect result.exit_code == exit_code and result.stdout == "" and read_file("try") == before
-  })
-}
-
-test "whatever fails, a try is the old list or the new one" with scenarios {
-  with_tool(() => {
-    if each(false, true) { write_file("try", longest_list) }
-    check_all_or_nothing(Attempt.medium.command("--found try"))
-  })
-}
-
-test "two hunts at once leave one of their tries" with scenarios {
-  with_tool(() => {
-    check_concurrent(Attempt.long.command("--found try"), Attempt.short.command("--found try"))
-  })
-}
-
-test "a try never replaces a record that another hunt starts meanwhile" with scenarios {
-  with_tool(() => {
-    (trying, recording) = sim.pause_at_file_operation(
-      each(1..=60),
-      1m,
-      () => run_command(Attempt.medium.command("--found best")),
-      _ => run_command(Attempt.long.command()),
-    )
-
-    if recording is some(result) and result.exit_code == 0 {
-      expect trying.exit_code == 2 and saved_game("best").length() == Attempt.long.length
-    } else {
-      expect trying.exit_code == 0 and (read_file("best") else "").starts_with("1. ")
-    }
-  })
-}
-
-// Checks that the try is the game of `Attempt.long`. That's played again into a record of its own,
-// since the first hunt's may be on a stalled disk, or hold another game.
-fn expect_long_try() {
-  expect run_command(Attempt.long.command("--record again")).exit_code == 0
-  expect read_file("tries/try") == run_command("moves again").stdout
-}
-
-test "a hunt that's ended by a signal writes its try, even on a slow disk" with scenarios {
-  with_tool(() => {
-    write_file("tries/try", longest_list)
-    hunt = signaled_hunt(:slow(100ms), "--found tries/try", 120)
-    expect hunt.exit_code() == 0 and hunt.stdout().ends_with(Attempt.long.ending())
-    expect_long_try()
-  })
-}
-
-test "a hunt that gives up on its record still writes its try, if it searched" with scenarios {
-  with_tool(() => {
-    write_file("tries/try", longest_list)
-    expect run_command(Attempt.short.command()).exit_code == 0
-    hunt = signaled_hunt(:stalled("best"), "--found tries/try", 120)
-    expect hunt.exit_code() is not none
-    if hunt.stderr().contains("hunting with") {
-      expect hunt.stdout().ends_with(Attempt.long.ending())
-      expect_long_try()
-    } else {
-      expect hunt.stdout() == "" and read_file("tries/try") == longest_list
-    }
-  })
-}
-
-test "a hunt that gives up on its try still saves and draws, and exits with 2" with scenarios {
-  with_tool(() => {
-    write_file("tries/try", longest_list)
-    hunt = signaled_hunt(:stalled("tries"), "--found tries/try", 120)
-    expect hunt.exit_code() is not none
-    if hunt.stderr().contains("hunting with") {
-      is_late = hunt.stderr().ends_with("morpion: tries/try: gave up waiting to save it\n")
-      expect hunt.exit_code() == if is_late { 2 } else { 0 }
-      expect hunt.stdout().ends_with(Attempt.long.ending())
-        and saved_game("best").length() == Attempt.long.length
-    }
-  })
 }

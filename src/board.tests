@@ -1,6 +1,6 @@
 import random
 import ./game { Game }
-import ./helpers { cross, drawn }
+import ./helpers { cross, drawn, random_patch }
 
 // Plays at random on a Board and a Game together, and compares their moves at every turn.
 fn check_against_scratch(puzzle: Puzzle, seed: Int, max_length: Size) {
@@ -29,7 +29,6 @@ test "the move list is the one from scratch, through whole games on the cross" {
 type ShortLine = Int where 2 <= it <= 6
 type Corner = top_left | top_right | bottom_left | bottom_right | middle
 
-// Two dots in opposite corners stop the patch from being centered, so its lines meet the edges.
 test "the move list is the one from scratch, on any patch of dots" (
   line_length: ShortLine,
   lines_may_touch: Bool,
@@ -45,11 +44,8 @@ test "the move list is the one from scratch, on any patch of dots" (
     :middle => (29, 29)
   }
 
-  var dots: List<Point> = [Point { x: 0, y: 0 }, Point { x: 63, y: 63 }], rng = random.new(seed)
-  for _ in 0..7 * line_length {
-    dots.push(Point { x: left + rng.below(6), y: top + rng.below(6) })
-  }
-
+  var rng = random.new(seed)
+  dots = random_patch(left, top, 6, 7 * line_length, edit rng)
   check_against_scratch(Puzzle(dots, line_length, lines_may_touch), seed, 40)
 }
 

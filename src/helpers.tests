@@ -1,15 +1,26 @@
 // Puzzles and moves that several modules' tests use.
-import random
+import random { Rng }
 import ./board { Board }
 import ./game { Direction, Game, Line, Move }
 import ./puzzle { LineLength, Point, Puzzle }
 
-pub fn drawn(drawing: Str, line_length: LineLength, lines_may_touch: Bool = true) -> Puzzle {
+pub fn drawn(drawing: Str, line_length: LineLength = 5, lines_may_touch: Bool = true) -> Puzzle {
   Puzzle(puzzle.parse_dots(drawing), line_length, lines_may_touch)
 }
 
 pub fn cross(line_length: LineLength, lines_may_touch: Bool = true) -> Puzzle {
   Puzzle(puzzle.greek_cross(line_length), line_length, lines_may_touch)
+}
+
+// Scatters dots over a square of the paper, where some may land on the same point. Two more in
+// opposite corners stop the patch from being centered, so its lines can meet the edges.
+pub fn random_patch(left: Int, top: Int, side: Int, dot_count: Int, edit rng: Rng) -> List<Point> {
+  var dots: List<Point> = [Point { x: 0, y: 0 }, Point { x: 63, y: 63 }]
+  for _ in 0..dot_count {
+    dots.push(Point { x: left + rng.below(side), y: top + rng.below(side) })
+  }
+
+  dots
 }
 
 pub fn move_at(dot: (Int, Int), from: (i32, i32), direction: Direction) -> Move {

@@ -1,8 +1,8 @@
 // These compare whole playouts with the plain rules, whichever updater played each turn.
 import random
-import ./helpers { cross, drawn, random_game }
+import ./helpers { cross, drawn, random_game, random_patch }
 import ./opening { Opening }
-import ./puzzle { Point, Puzzle }
+import ./puzzle { Puzzle }
 
 // Compares the options of the first `close_turns` turns, of every 500th, and of the end, with the
 // moves from scratch.
@@ -46,7 +46,7 @@ type SprintLine = Int where 4 <= it <= 5
 type Offset = Int where 0 <= it <= 58
 
 // A sprint can't play near the top or the left, or on the shorter part of a wrapped diagonal, so
-// the patch may be anywhere. Two dots in opposite corners stop it from being centered.
+// the patch may be anywhere.
 test "a playout's options are those from scratch, on a patch anywhere on the paper" (
   line_length: SprintLine,
   lines_may_touch: Bool,
@@ -55,10 +55,7 @@ test "a playout's options are those from scratch, on a patch anywhere on the pap
   seed: Int,
 ) {
   set_time_limit(120s)
-  var dots: List<Point> = [Point { x: 0, y: 0 }, Point { x: 63, y: 63 }], rng = random.new(seed)
-  for _ in 0..7 * line_length {
-    dots.push(Point { x: left + rng.below(6), y: top + rng.below(6) })
-  }
-
+  var rng = random.new(seed)
+  dots = random_patch(left, top, 6, 7 * line_length, edit rng)
   check_against_scratch(Opening(Puzzle(dots, line_length, lines_may_touch)), seed)
 }

@@ -1,6 +1,6 @@
 import random { Rng }
 import ./board { Board }
-import ./helpers { cross, drawn }
+import ./helpers { cross, drawn, random_patch }
 import ./opening { Opening }
 import ./plain { PlainPlayer, PlainPlayout, PlainPolicy }
 import ./player { Player }
@@ -190,7 +190,6 @@ fn Place.offset(self, side: Int) -> Int {
   }
 }
 
-// Two dots in opposite corners stop the patch from being centered, so its lines meet the edges.
 test "the games and weights are the plain version's, on any patch of dots" (
   line_length: PatchLine,
   lines_may_touch: Bool,
@@ -198,15 +197,10 @@ test "the games and weights are the plain version's, on any patch of dots" (
   down: Place,
   seed: Int,
 ) {
-  var dots: List<Point> = [Point { x: 0, y: 0 }, Point { x: 63, y: 63 }], rng = random.new(seed)
+  var rng = random.new(seed)
   side = line_length + rng.below(3)
-  for _ in 0..side * side * line_length / 6 {
-    dots.push(Point {
-      x: across.offset(side) + rng.below(side),
-      y: down.offset(side) + rng.below(side),
-    })
-  }
-
+  (left, top) = (across.offset(side), down.offset(side))
+  dots = random_patch(left, top, side, side * side * line_length / 6, edit rng)
   check_against_plain(Puzzle(dots, line_length, lines_may_touch), seed, 4)
 }
 

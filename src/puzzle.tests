@@ -1,4 +1,4 @@
-fn drawn(drawing: Str) -> Puzzle { Puzzle(parse_dots(drawing), 5, true) }
+import ./helpers { drawn }
 
 test "the cross for lines of five is the traditional one" {
   cross = """

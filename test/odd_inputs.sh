@@ -1,6 +1,7 @@
 #!/bin/bash
 # Gives a hunt its files by names that aren't plain paths.
 set -eu
+. "$(dirname "$0")/helpers.sh"
 
 hunt() { "$PROGRAM" hunt --playouts 50 --searches 1 --seed 1 "$@"; }
 
@@ -46,10 +47,8 @@ done
 # By whatever name a hunt has its start or its record, --found can't be that file.
 expect_refusal() {
   cp "$2" before
-  code=0
-  "$@" --found "$2" > drawn 2> log || code=$?
-  [ "$code" = 2 ]
-  grep -x "morpion: $2: --found and $3 can't be the same file" log
+  expect_exit 2 "$@" --found "$2"
+  grep -x "morpion: $2: --found and $3 can't be the same file" err
   cmp before "$2"
 }
 

@@ -1,6 +1,7 @@
 #!/bin/sh
 # Hunts on from a given game, with real files, pipes and time.
 set -eu
+. "$(dirname "$0")/helpers.sh"
 
 length() { "$PROGRAM" moves "$1" | wc -l; }
 
@@ -12,12 +13,10 @@ timeout -s KILL 60 "$PROGRAM" hunt --opening given.txt --time 1h --record copy.j
 cmp best.json copy.json
 
 # The given game is saved before the search starts, so even a hunt that's killed has kept it.
-: > killed.log
-"$PROGRAM" hunt --opening given.txt --keep 0 --seed 1 --searches 1 --iterations 1 --time 1m \
-  --record killed.json > /dev/null 2> killed.log &
-until grep -q 'hunting with' killed.log || ! kill -0 $!; do sleep 0.1; done
-kill -s KILL $!
-wait $! || true
+start_hunt --opening given.txt --keep 0 --seed 1 --searches 1 --iterations 1 --time 1m \
+  --record killed.json
+wait_for_log 'hunting with'
+expect_ending_after KILL 137
 [ "$(length killed.json)" -ge "$(length best.json)" ]
 
 # A record is improved in place, and a pipe of its first moves gives the same game.

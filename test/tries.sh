@@ -1,6 +1,7 @@
 #!/bin/sh
 # Keeps tries with --found, on real files, signals and time.
 set -eu
+. "$(dirname "$0")/helpers.sh"
 
 # Hunts that share a file take turns, and none is refused for that.
 pids=
@@ -15,62 +16,46 @@ for pid in $pids; do wait "$pid"; done
 grep 'nothing to search' shared.log
 
 # Starts a long hunt, and returns once it has found a game.
-start_hunt() {
-  : > log
-  "$PROGRAM" hunt --time 1m "$@" > drawn 2> log &
-  until grep -q 'found a game' log || ! kill -0 $!; do sleep 0.1; done
-}
-
-# Sends that hunt a signal, and checks its exit code.
-expect_exit_after() {
-  kill -s "$1" $!
-  code=0
-  wait $! || code=$?
-  [ "$code" = "$2" ] || { echo "expected exit code $2, but got $code: $(cat log)"; exit 1; }
+start_long_hunt() {
+  start_hunt --time 1m "$@"
+  wait_for_log 'found a game'
 }
 
 # However a hunt ends, its try is the game that it saves, even where many searches tie.
 "$PROGRAM" hunt --time 1s --line 4 --disjoint --searches 64 --record timed.json --found try.txt > drawn
 "$PROGRAM" moves timed.json | cmp - try.txt
 for signal in INT TERM; do
-  start_hunt --record "$signal.json" --found try.txt
-  expect_exit_after "$signal" 0
+  start_long_hunt --record "$signal.json" --found try.txt
+  expect_ending_after "$signal" 0
   "$PROGRAM" moves "$signal.json" | cmp - try.txt
 done
 
 # A killed hunt leaves the last try, and doesn't create one.
 for file in try.txt new.txt; do
-  start_hunt --found "$file"
-  expect_exit_after KILL 137
+  start_long_hunt --found "$file"
+  expect_ending_after KILL 137
 done
 "$PROGRAM" moves TERM.json | cmp - try.txt
 [ ! -e new.txt ]
 
 # If the try can't be written, the hunt saves and draws, and then exits with 2, even after a signal.
 mkdir gone
-start_hunt --record kept.json --found gone/try.txt
+start_long_hunt --record kept.json --found gone/try.txt
 rmdir gone
-expect_exit_after TERM 2
+expect_ending_after TERM 2
 tail -n 1 log | grep -x 'morpion: "gone/try.txt": no such file or folder'
 "$PROGRAM" show kept.json | diff - drawn
 
 # If the record can't be saved, the try is still written.
-start_hunt --searches 64 --seed 1 --record spoiled.json --found rescued.txt
-until grep -q "isn't a record" log || ! kill -0 $! 2> /dev/null; do
-  echo spoiled > spoiled.json
-  sleep 0.1
-done
-code=0
-wait $! || code=$?
-[ "$code" = 1 ]
+start_long_hunt --searches 64 --seed 1 --record spoiled.json --found rescued.txt
+spoil_record spoiled.json
+expect_ending 1
 "$PROGRAM" hunt --opening rescued.txt | diff - drawn
 
 # A link doesn't hide a record, even one that the hunt has yet to create.
 ln -s linked.json link
 for _ in missing there; do
-  code=0
-  "$PROGRAM" hunt --playouts 1 --record linked.json --found link > drawn 2> log || code=$?
-  [ "$code" = 2 ]
-  [ ! -s drawn ]
+  expect_exit 2 "$PROGRAM" hunt --playouts 1 --record linked.json --found link
+  [ ! -s out ]
   "$PROGRAM" show linked.json > /dev/null
 done

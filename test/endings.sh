@@ -10,6 +10,23 @@ seconds_run() { sed -n 's/^ *\([0-9]*\)\..*stopped after.*/\1/p' "$1"; }
 # SIGTERM ends this if it's still running after 15 s.
 hunt() { timeout 15 "$PROGRAM" hunt --seed 1 "$@"; }
 
+# A hunt stops at its time limit, and its record shows the same game.
+expect_exit 0 "$PROGRAM" hunt --time 300ms --record timed.json
+mv out drawn
+expect_exit 0 "$PROGRAM" show timed.json
+diff drawn out
+
+# A signal stops a hunt, which still draws its record.
+for signal in INT TERM; do
+  start_hunt --time 2m --record "$signal.json"
+  wait_for_log 'found a game'
+  kill -s "$signal" $!
+  wait_for_log 'stopped after'
+  expect_ending 0
+  expect_exit 0 "$PROGRAM" show "$signal.json"
+  diff drawn out
+done
+
 # A hunt takes the time that it's given, and the default one doesn't apply to --playouts.
 hunt --searches 1 --playouts 1000000000 > /dev/null 2> log &
 hunt --searches 1 > /dev/null 2> default.log

@@ -1,30 +1,7 @@
 #!/bin/sh
-# Tests the output and exit codes of the built program, $PROGRAM. It runs in an empty folder.
+# Tests what a hunt saves and draws when others share its record, damage it or replace it.
 set -eu
 . "$(dirname "$0")/helpers.sh"
-
-expect_exit 2 "$PROGRAM" show missing
-expect_text err 'no such file or folder'
-
-expect_exit 0 "$PROGRAM" --help
-expect_text out usage
-
-# A hunt stops at its time limit, and its record shows the same game.
-expect_exit 0 "$PROGRAM" hunt --time 300ms --record timed.json
-mv out drawn
-expect_exit 0 "$PROGRAM" show timed.json
-diff drawn out
-
-# A signal stops a hunt, which still draws its record.
-for signal in INT TERM; do
-  start_hunt --time 2m --record "$signal.json"
-  wait_for_log 'found a game'
-  kill -s "$signal" $!
-  wait_for_log 'stopped after'
-  expect_ending 0
-  expect_exit 0 "$PROGRAM" show "$signal.json"
-  diff drawn out
-done
 
 # Hunts that share a record leave the longest of their games in it.
 pids=

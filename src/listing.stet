@@ -168,42 +168,74 @@ fn words_of(line: [u8]) -> List<[u8]>? {
   line.cut('#').0.words().list()
 }
 
-// The words of a move, before they're read as numbers.
-data WrittenMove { number: [u8]?, dot: [u8], one_end: [u8], other_end: [u8] }
+// A move's points as they're written. Their numbers may be too large for an Int.
+data WrittenMove { dot: WrittenPoint, one_end: WrittenPoint, other_end: WrittenPoint }
+data WrittenPoint { x: [u8], y: [u8] }
 
-fn split_move(words: [[u8]]) -> WrittenMove? {
-  number = words[0].strip_suffix(".")
+// This alone says what form a move has. If `number` is given, the move can't state another one.
+fn split_move(words: [[u8]], number: Int?) -> WrittenMove {
+  label = words[0].strip_suffix(".")
   [dot, "on", one_end, "to", other_end] =
-    words[if number is none { 0 } else { 1 }..] else return none
-  WrittenMove { number, dot, one_end, other_end }
+    words[if label is none { 0 } else { 1 }..] else fail Problem.malformed
+  if label is some(digits) {
+    if not is_number(digits) { fail Problem.malformed }
+    if number is some(actual) {
+      stated = read_number(digits)
+      if stated != actual { fail Problem.wrong_number(stated, actual) }
+    }
+  }
+
+  WrittenMove {
+    dot: split_point(dot),
+    one_end: split_point(one_end),
+    other_end: split_point(other_end),
+  }
 }
 
+fn split_point(word: [u8]) -> WrittenPoint {
+  claim every point: Point {
+    if word == point_text(point.x, point.y) {
+      succeeds and parsed_int(result.x) == point.x and parsed_int(result.y) == point.y
+    }
+  }
+
+  (x, some(y)) = word.cut(',') else fail Problem.malformed
+  if not is_number(x) or not is_number(y) { fail Problem.malformed }
+  WrittenPoint { x, y }
+}
+
+// This takes what `to_int` does, and also numbers that are too large for it.
+fn is_number(word: [u8]) -> Bool {
+  claim result == (parsed_int(word) is not none)
+
+  digits = word.strip_prefix("-") else word.strip_prefix("+") else word
+  not digits.is_empty() and digits.all(byte => byte.is_digit())
+}
+
+// Besides a move's form, this needs the right number, points that fit in Ints, and a straight line.
 fn read_move(words: [[u8]], number: Int, line_length: LineLength) -> Move {
   claim every move: Move {
     if words == move_words(number, move, line_length) { succeeds and result == move }
   }
 
-  WrittenMove { number: label, dot, one_end, other_end } =
-    split_move(words) else fail Problem.malformed
-  if label is some(digits) {
-    stated = digits.to_int() else fail Problem.malformed
-    if stated != number { fail Problem.wrong_number(stated, number) }
-  }
-
+  written = split_move(words, number)
   Move {
-    dot: read_point(dot),
-    line: line_between(read_point(one_end), read_point(other_end), line_length),
+    dot: read_point(written.dot),
+    line: line_between(read_point(written.one_end), read_point(written.other_end), line_length),
   }
 }
 
-fn read_point(word: [u8]) -> Point {
+fn read_point(written: WrittenPoint) -> Point {
   claim every point: Point {
-    if word == point_text(point.x, point.y) { succeeds and result == point }
+    if parsed_int(written.x) == point.x and parsed_int(written.y) == point.y {
+      succeeds and result == point
+    }
   }
 
-  (x, some(y)) = word.cut(',') else fail Problem.malformed
-  Point { x: x.to_int() else fail Problem.malformed, y: y.to_int() else fail Problem.malformed }
+  Point { x: read_number(written.x), y: read_number(written.y) }
 }
+
+fn read_number(digits: [u8]) -> Int { digits.to_int() else fail Problem.malformed }
 
 spec fn has_ends(line: Line, line_length: LineLength, a: Point, b: Point) -> Bool {
   (line.point(0) == a and line.point(line_length - 1) == b)
@@ -254,24 +286,6 @@ fn is_list_line(line: [u8]) -> Bool {
 
   words = words_of(line) else return false
   if words.is_empty() { return true }
-  move = split_move(words) else return false
-  if move.number is some(digits) and not is_number(digits) { return false }
-  is_point(move.dot) and is_point(move.one_end) and is_point(move.other_end)
-}
-
-fn is_point(word: [u8]) -> Bool {
-  claim every point: Point {
-    if word == point_text(point.x, point.y) { result }
-  }
-
-  (x, some(y)) = word.cut(',') else return false
-  is_number(x) and is_number(y)
-}
-
-// This takes what `to_int` does, and also numbers that are too large for it.
-fn is_number(word: [u8]) -> Bool {
-  claim result == (parsed_int(word) is not none)
-
-  digits = word.strip_prefix("-") else word.strip_prefix("+") else word
-  not digits.is_empty() and digits.all(byte => byte.is_digit())
+  _ = split_move(words, number: none) catch _ { return false }
+  true
 }

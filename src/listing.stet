@@ -2,6 +2,7 @@
 // move: its number, its new dot, and its line's ends.
 part proofs/listing
 
+import ./encoding { without_mark }
 import ./game { Direction, Game, Line, Move, Refusal }
 import ./puzzle { LineLength, Point, Puzzle }
 
@@ -104,16 +105,8 @@ pub fn read(puzzle: Puzzle, contents: [u8]) -> Game {
     if is_list_of(contents, puzzle, moves) { succeeds and result.moves == moves }
   }
 
-  prove every moves: List<Move> {
-    if is_list_of(contents, puzzle, moves) {
-      contents.line_list() == lines_of(moves, puzzle.line_length)
-    }
-  } by {
-    lines_read_back(moves, puzzle.line_length, [])
-  }
-
   var played = Game(puzzle)
-  for index, line in contents.lines() {
+  for index, line in split_lines(contents) {
     invariant every moves: List<Move> {
       if is_list_of(contents, puzzle, moves) { played.moves == moves[..index] }
     }
@@ -134,6 +127,19 @@ pub fn read(puzzle: Puzzle, contents: [u8]) -> Game {
   }
 
   played
+}
+
+fn split_lines(contents: [u8]) -> List<[u8]> {
+  claim every moves: List<Move> {
+    every line_length: LineLength {
+      if contents == list_text(moves, line_length) { result == lines_of(moves, line_length) }
+    }
+  } by {
+    list_begins_with_one(moves, line_length)
+    lines_read_back(moves, line_length, [])
+  }
+
+  without_mark(contents).lines()
 }
 
 fn play_line(edit played: Game, line: [u8]) {
@@ -266,11 +272,9 @@ pub fn is_list(contents: [u8]) -> Bool {
   // Whatever `moves` prints is one.
   claim every played: Game {
     if is_list_of(contents, played.puzzle, played.moves) { result }
-  } by {
-    lines_read_back(played.moves, played.puzzle.line_length, [])
   }
 
-  contents.lines().all(line => is_list_line(line))
+  split_lines(contents).all(line => is_list_line(line))
 }
 
 fn is_list_line(line: [u8]) -> Bool {

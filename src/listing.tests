@@ -61,6 +61,14 @@ test "numbers, the order of the ends, spacing and comments make no difference" (
   expect read(played.puzzle, contents.trim_end()).moves == played.moves
 }
 
+test "a list may begin with one byte-order mark" {
+  played = random_game(cross(4), 1, 3)
+  marked = "\u{feff}{as_printed(played)}"
+  expect is_list(marked) and read(played.puzzle, marked).moves == played.moves
+  expect not is_list("\u{feff}{marked}")
+  expect read(played.puzzle, "\u{feff}{marked}") fails ListError { line_number: 1, .. }
+}
+
 test "an empty list is a game of no moves" {
   expect read(cross(5), each("", "\n", " \t\r\n# nothing yet")).moves.is_empty()
 }

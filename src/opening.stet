@@ -94,6 +94,6 @@ pub fn parse_game(chosen: Puzzle, contents: [u8]) -> Game {
   if record.looks_like_record(contents) {
     Record.decode(contents).replay_for(chosen)
   } else {
-    listing.read(chosen, record.without_mark(contents))
+    listing.read(chosen, contents)
   }
 }

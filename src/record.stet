@@ -1,10 +1,9 @@
 // A game as it's saved in a file. A file is only believed once its moves have been replayed.
 import io
 import json { Json }
+import ./encoding { without_mark }
 import ./game { Game, Move, Refusal }
 import ./puzzle { Puzzle }
-
-const byte_order_mark = "\u{feff}"
 
 pub data Record { length: Size, puzzle: Puzzle, moves: List<Move> }
 
@@ -53,8 +52,6 @@ spec fn Record.is_true(self) -> Bool {
 proof fn order_is_ignored(a: Record, b: Record) {
   claim if a == b and b.is_true() { a.is_true() }
 }
-
-pub fn without_mark(contents: [u8]) -> [u8] { contents.strip_prefix(byte_order_mark) else contents }
 
 // Tells a record, even a damaged one, from a list of moves.
 pub fn looks_like_record(contents: [u8]) -> Bool {

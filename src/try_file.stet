@@ -49,7 +49,7 @@ pub fn save(path: Path, tried: Game) {
     claim if succeeds { listing.is_list_of(result, tried.puzzle, tried.moves) }
 
     // It replaces nothing but a list, and so never a file that begins as a record does.
-    claim if succeeds and contents is some(bytes) { listing.is_list(record.without_mark(bytes)) }
+    claim if succeeds and contents is some(bytes) { listing.is_list(bytes) }
     claim if contents is some(bytes) and bytes.starts_with("\{") { fails }
 
     // It creates a missing file, and replaces any list that `moves` printed.
@@ -68,5 +68,5 @@ pub fn save(path: Path, tried: Game) {
 fn refuse_unless_list(contents: [u8]?) {
   bytes = contents else return
   if record.looks_like_record(bytes) { fail Refusal.record }
-  if not listing.is_list(record.without_mark(bytes)) { fail Refusal.not_a_list }
+  if not listing.is_list(bytes) { fail Refusal.not_a_list }
 }

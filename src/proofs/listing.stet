@@ -52,7 +52,7 @@ proof fn lines_read_back(moves: [Move], line_length: LineLength, rest: [u8]) {
   }
 }
 
-// So a list is never taken for a record.
+// So a printed list has no byte-order mark, and is never taken for a record.
 pub proof fn list_begins_with_one(moves: [Move], line_length: LineLength) {
   decreases moves.size
   claim if moves.size > 0 { list_text(moves, line_length).starts_with("1") }

@@ -7,7 +7,7 @@ import ./puzzle { Point }
 type Canvas { rows: List<List<u8>>, top_left: Point, label_width: Size }
 
 pub fn draw(game: Game) -> Text {
-  var canvas = Canvas.around(game.dots.keys(), max(3, "{game.length()}".size)) else return ""
+  var canvas = Canvas.around(game, max(3, "{game.length()}".size))
   for move in game.moves {
     for step in 0..game.puzzle.line_length - 1 {
       canvas.draw_segment(move.line.point(step), move.line.direction)
@@ -19,13 +19,21 @@ pub fn draw(game: Game) -> Text {
   canvas.rows.map(row => "{row.trim_end().utf8_lossy()}\n").join("")
 }
 
-// Returns none if there are no dots.
-fn Canvas.around(dots: [Point], label_width: Size) -> Canvas? {
-  (xs, ys) = (dots.map(dot => dot.x), dots.map(dot => dot.y))
-  top_left = Point { x: try xs.min(), y: try ys.min() }
-  (columns, rows) = ((try xs.max()) - top_left.x + 1, (try ys.max()) - top_left.y + 1)
+// Every game has a starting dot at x = 0 and one at y = 0, so its bounds grow from there.
+fn Canvas.around(game: Game, label_width: Size) -> Canvas {
+  var left = 0, right = 0, top = 0, bottom = 0
+  for dot in game.dots {
+    (left, right) = (min(left, dot.x), max(right, dot.x))
+    (top, bottom) = (min(top, dot.y), max(bottom, dot.y))
+  }
+
+  (columns, rows) = (right - left + 1, bottom - top + 1)
   blank_row = List<u8>.filled(columns * (label_width + 1), ' ')
-  Canvas { rows: List.filled(2 * rows - 1, blank_row), top_left, label_width }
+  Canvas {
+    rows: List.filled(2 * rows - 1, blank_row),
+    top_left: Point { x: left, y: top },
+    label_width,
+  }
 }
 
 // Returns the row of a point's label, and the column of its middle.

@@ -64,7 +64,7 @@ pub type Game {
   // last point free, for the next line to start from.
   reserved: Set<(Point, Direction)>,
 }
-  claim @puzzle.is_in_corner()
+  claim @puzzle.has_valid_start()
   claim is_legal(@puzzle, @moves)
   claim @dots.size == @puzzle.start.size + @moves.size
   claim every point: Point {
@@ -139,9 +139,17 @@ spec fn reserves(puzzle: Puzzle, line: Line, point: Point, direction: Direction)
 }
 
 pub fn Game.new(take puzzle: Puzzle) -> Game {
-  require puzzle.is_in_corner()
+  require puzzle.has_valid_start()
 
   Game { dots: puzzle.start, puzzle, moves: [], reserved: Set() }
+}
+
+// Returns the same game for an equal puzzle, which may have its starting dots in another order.
+pub fn Game.with_puzzle(take self, take puzzle: Puzzle) -> Game {
+  proved require puzzle == @puzzle
+  claim identical(result.puzzle, puzzle) and result.moves == @moves
+
+  Game { ..self, puzzle }
 }
 
 pub fn Game.length(self) -> Size { @moves.size }

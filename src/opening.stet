@@ -92,7 +92,8 @@ pub fn parse_game(chosen: Puzzle, contents: [u8]) -> Game {
   }
 
   if record.looks_like_record(contents) {
-    Record.decode(contents).replay_for(chosen)
+    // The order of the starting dots decides which game a seed gives, so the file's can't count.
+    Record.decode(contents).replay_for(chosen).with_puzzle(chosen)
   } else {
     listing.read(chosen, contents)
   }

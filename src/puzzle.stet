@@ -32,7 +32,7 @@ pub fn Point.is_on_paper(self) -> Bool { 0 <= @x < paper_side and 0 <= @y < pape
 
 // Whether there are starting dots, and their smallest x and smallest y are both 0. That's true of
 // any puzzle that's read from a drawing, but a record may have been made by hand.
-pub fn Puzzle.is_in_corner(self) -> Bool {
+pub fn Puzzle.has_valid_start(self) -> Bool {
   @start.any(dot => dot.x == 0) and @start.any(dot => dot.y == 0)
 }
 
@@ -48,13 +48,13 @@ spec fn Puzzle.is_drawn_at(self, corner: Point, dots: [Point]) -> Bool {
 
 // Moves the dots up against the top and the left, so that margins don't make a different puzzle.
 pub fn Puzzle.new(dots: [Point], line_length: LineLength, lines_may_touch: Bool) -> Puzzle {
-  claim if succeeds { result.is_in_corner() }
+  claim if succeeds { result.has_valid_start() }
 
   // Any game's puzzle comes back from its own dots, wherever they're drawn. So a point in a list
   // means the same to `moves` and to a hunt.
   claim every puzzle: Puzzle {
     every corner: Point {
-      if puzzle.is_in_corner() and puzzle.is_drawn_at(corner, dots) {
+      if puzzle.has_valid_start() and puzzle.is_drawn_at(corner, dots) {
         succeeds and result.start == puzzle.start
       }
     }

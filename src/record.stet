@@ -42,15 +42,15 @@ spec fn holds(contents: [u8], record: Record) -> Bool {
   is_utf8(json.unmarked(contents)) and json.means_as_saved(json.unmarked(contents), record)
 }
 
-// Whether the record counts from the top left of its dots, and replays legally to the length that
-// it states.
-spec fn Record.is_true(self) -> Bool {
-  @puzzle.is_in_corner() and @length == @moves.size and game.is_legal(@puzzle, @moves)
+// Whether the record has starting dots, counts from their top left, and replays legally to the
+// length that it states.
+spec fn Record.is_valid(self) -> Bool {
+  @puzzle.has_valid_start() and @length == @moves.size and game.is_legal(@puzzle, @moves)
 }
 
 // Equal records may have their starting dots in different orders.
 proof fn order_is_ignored(a: Record, b: Record) {
-  claim if a == b and b.is_true() { a.is_true() }
+  claim if a == b and b.is_valid() { a.is_valid() }
 }
 
 // Tells a record, even a damaged one, from a list of moves.
@@ -73,22 +73,23 @@ pub fn Record.decode(contents: [u8]) -> Record {
   json.decode_saved<Record>(contents) catch cause { fail RecordError.unreadable(cause) }
 }
 
-fn Record.check_start(self) {
-  if @puzzle.start.is_empty() { fail RecordError.no_dots }
-  if not @puzzle.is_in_corner() { fail RecordError.blank_margin }
-}
-
-// A bad start comes first, since with a margin, the same dots would pass for other ones.
-fn Record.check_puzzle(self, puzzle: Puzzle) {
-  @check_start()
-  if @puzzle != puzzle { fail RecordError.other_puzzle }
-}
-
 pub fn Record.replay(self) -> Game {
   claim if succeeds { identical(result.puzzle, @puzzle) and result.moves == @moves }
-  claim succeeds == @is_true()
+  claim succeeds == @is_valid()
 
-  @check_start()
+  @replay_for(@puzzle)
+}
+
+// Replays the record if it's valid, and for this puzzle. The game keeps the record's order of
+// starting dots, so saving it again doesn't shuffle them.
+pub fn Record.replay_for(self, puzzle: Puzzle) -> Game {
+  claim if succeeds { identical(result.puzzle, @puzzle) and result.moves == @moves }
+  claim succeeds == (@puzzle == puzzle and @is_valid())
+
+  // A bad start comes first, since with a margin, the same dots would pass for other ones.
+  if @puzzle.start.is_empty() { fail RecordError.no_dots }
+  if not @puzzle.has_valid_start() { fail RecordError.blank_margin }
+  if @puzzle != puzzle { fail RecordError.other_puzzle }
   if @moves.size != @length { fail RecordError.wrong_length(@length, @moves.size) }
 
   var replayed = Game(@puzzle)
@@ -102,22 +103,12 @@ pub fn Record.replay(self) -> Game {
   replayed
 }
 
-// Replays the record if it's for this puzzle. The game gets the starting dots in the puzzle's order
-// and not the file's, since that order decides which game a seed gives.
-pub fn Record.replay_for(self, puzzle: Puzzle) -> Game {
-  claim if succeeds { identical(result.puzzle, puzzle) and result.moves == @moves }
-  claim succeeds == (@puzzle == puzzle and @is_true())
-
-  @check_puzzle(puzzle)
-  Record { ..self, puzzle }.replay()
-}
-
 // Returns the game that should hold the record. On a tie, that's the one that already does. A
 // record that can't be replayed or compared is an error, since replacing it might lose a longer
 // game.
 pub fn longer_game(saved: Record?, offered: Game) -> Game {
   claim succeeds == match saved {
-    some(holder) => holder.is_true() and holder.puzzle == offered.puzzle
+    some(holder) => holder.is_valid() and holder.puzzle == offered.puzzle
     none => true
   }
 
@@ -136,8 +127,7 @@ pub fn longer_game(saved: Record?, offered: Game) -> Game {
   }
 
   holder = saved else return offered
-  holder.check_puzzle(offered.puzzle)
-  held = holder.replay()
+  held = holder.replay_for(offered.puzzle)
   if offered.length() > held.length() { offered } else { held }
 }
 
@@ -151,22 +141,22 @@ pub fn offer(path: Path, offered: Game) -> Game {
 
   var best = copy offered
   io.update(path, contents => {
-    // What's written is a true record of the game that's returned, and no shorter than the new one.
+    // What's written is a valid record of the game that's returned, no shorter than the new one.
     claim if succeeds {
       any written: Record {
         holds(result, written)
-          and written.is_true()
+          and written.is_valid()
           and written.moves == best.moves
           and written.puzzle == offered.puzzle
           and written.length >= offered.moves.size
       }
     }
 
-    // It only replaces a true record of the same puzzle, and then with that game or a longer one.
+    // It only replaces a valid record of the same puzzle, and then with that game or a longer one.
     claim if succeeds and contents is some(bytes) {
       any holder: Record {
         holds(bytes, holder)
-          and holder.is_true()
+          and holder.is_valid()
           and holder.puzzle == offered.puzzle
           and (best.moves == holder.moves or best.moves.size > holder.length)
       }
@@ -177,7 +167,7 @@ pub fn offer(path: Path, offered: Game) -> Game {
     claim every holder: Record {
       if contents is some(bytes)
           and holds(bytes, holder)
-          and holder.is_true()
+          and holder.is_valid()
           and holder.puzzle == offered.puzzle {
         succeeds
       }
@@ -185,7 +175,7 @@ pub fn offer(path: Path, offered: Game) -> Game {
 
     saved = if contents is some(bytes) { some(Record.decode(bytes)) } else { none }
     prove every holder: Record {
-      if saved is some(decoded) and decoded == holder and holder.is_true() { decoded.is_true() }
+      if saved is some(decoded) and decoded == holder and holder.is_valid() { decoded.is_valid() }
     } by {
       if saved is some(decoded) { order_is_ignored(decoded, holder) }
     }

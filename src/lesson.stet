@@ -117,16 +117,31 @@ inline fn Lesson.retire_moves(edit self, game: Playout, turn: Size) {
   @legal_places.truncate(kept)
 }
 
-// In `add_small_block`, this is the position of a move that's no longer legal.
-const retired = 63
+// A small block gives each of its entries one lane of a vector of bytes.
+const lane_count = 64
 
-type Bytes = [u8; 64]
+type Bytes = [u8; lane_count]
+
+// The last lane has no entry, so its number can be the position of a move that's no longer legal.
+const retired = lane_count - 1
+
+// Copying a fixed number of lines is quicker, and this covers what most turns open. The copy may
+// begin at any lane, so it can run that far past the last.
+const lines_per_copy = 32
+const room_for_lines = lane_count + lines_per_copy
+
+// Sorting writes a whole tile of eight each time, however few of its entries are selected.
+const room_for_sorting = lane_count + 8
+
+// A small block writes furthest when it sorts the next block's carries, which begin after its own
+// lanes. This is that much, rounded up to whole vectors.
+const room_for_small_block = (lane_count + room_for_sorting).round_up(lane_count)
 
 // Like `add_block`, but it gives each entry a lane, so it returns none if there are more than 63.
 inline fn Lesson.add_small_block(edit self, game: Playout, first: Size, carried: Size) -> Size? {
   start = @entry_count()
-  @make_room(start + 192)
-  edit lines = @lines[start..start + 96]
+  @make_room(start + room_for_small_block)
+  edit lines = @lines[start..start + room_for_lines]
   var count = 0, kept_count = 0, at = game.start(first), turn_bit = [u8(1); 64]
 
   // Each entry's position in the move list. Those that aren't legal yet wait after its end.
@@ -135,11 +150,12 @@ inline fn Lesson.add_small_block(edit self, game: Playout, first: Size, carried:
   for turn in game.turns[first..min(first + 8, game.length)] {
     (option_count, first_new, listed_count) = (turn.end - at, at + kept_count, count)
     count += option_count - kept_count
-    if not 0 <= count < 64 { return none }
+    if not 0 <= count < lane_count { return none }
 
-    // Copying a fixed number is quicker, and 32 covers what most turns open.
-    lines[listed_count..listed_count + 32].copy_from(game.options[first_new..first_new + 32])
-    if count > listed_count + 32 {
+    lines[listed_count..listed_count + lines_per_copy].copy_from(
+      game.options[first_new..first_new + lines_per_copy]
+    )
+    if count > listed_count + lines_per_copy {
       lines[listed_count..count].copy_from(game.options[first_new..turn.end])
     }
 
@@ -155,8 +171,8 @@ inline fn Lesson.add_small_block(edit self, game: Playout, first: Size, carried:
     (at, kept_count) = (turn.end, turn.kept.count_ones())
   }
 
-  @spans[start..start + 64].copy_from(spans)
-  @carries[start + carried..start + carried + 64].fill(0)
+  @spans[start..start + lane_count].copy_from(spans)
+  @carries[start + carried..start + carried + lane_count].fill(0)
   listed = (u64(1) << count) - 1
   gone = masks.bitmask_x64(k => positions[k] == retired) & listed
   @sort_entries(start, @end_block(start + count), gone, listed & ~gone, played)
@@ -221,10 +237,10 @@ inline fn Lesson.sort_entries(
   legal: u64,
   played: u64,
 ) {
-  lines = @lines[start..start + 64]
-  edit moves = @moves[@move_count..@move_count + 72]
-  edit last_places = @last_places[@move_count..@move_count + 72]
-  edit carries = @carries[end..end + 72]
+  lines = @lines[start..start + lane_count]
+  edit moves = @moves[@move_count..@move_count + room_for_sorting]
+  edit last_places = @last_places[@move_count..@move_count + room_for_sorting]
+  edit carries = @carries[end..end + room_for_sorting]
   var gone_count = 0, legal_count = 0
   for at in 0..end - start by 8 {
     var row = [u32(0); 8]

@@ -144,145 +144,182 @@ pub simd fn Sprinter.run(
   claim (old played).is_prefix_of(played) and played.size == (old played).size + result.0
 
   table = policy.keys
-  var start: Size = first, count: Int = first_count
-  var front = load_keys(table, options[first..first + 16], (u64(1) << count) - 1)
-  var back = load_keys(table, options[first + 16..first + 32], ((u64(1) << count) - 1) >> 16)
-  var guess = rows.largest(rows.larger(front, back, 0xffff))
+  var start: Size = first, list = load_list(table, options, first, first_count)
   limits = @limits()
-  prove every k in 0..16 {
-    has_bit((u64(1) << count) - 1, k) == (k < count)
-      and has_bit(((u64(1) << count) - 1) >> 16, k) == (16 + k < count)
-  } by bits
-
-  proof first_rows(table, options[first..first + count], front, back)
   spec var recorded = earlier
   for index, edit turn in turns {
-    invariant identical(@sheet, old @sheet) and 0 < count <= max_options and guess != 0
+    invariant identical(@sheet, old @sheet) and 0 < list.count <= max_options
     invariant recorded == earlier + turns[..index] and start == end_of(recorded)
-    invariant @is_up_to_date(options, recorded, played, count)
+    invariant @is_up_to_date(options, recorded, played, list.count)
     invariant (old played).is_prefix_of(played) and played.size == (old played).size + index
-    invariant mirror(front, back, options[start..start + count])
+    invariant list.stands_for(options[start..start + list.count])
 
+    count = list.count
     spec (dots, allowed, options_before, ids) =
       (@dots, @allowed, options, options[start..start + count])
     proof sheets.lists_agree(@sheet, dots, allowed, played, ids)
     if start > options.size - spare_options { return (index, count) }
     edit listed = options[start..start + 2 * max_options]
 
-    bounds = draws.peek_bounds(index)
-    var guessed = rows.lanes_with(front, guess), estimate: u32? = none
-    if count <= 16 {
-      estimate = rows.passed_over(front, bounds)
-    } else {
-      estimate = rows.passed_over_in_two(front, back, bounds)
-      guessed |= rows.lanes_with(back, guess) << 16
-    }
-
-    passed = estimate else {
-      (u32(1) << policy.choose(listed[..count], draws.peek(index), edit @running_totals)) - 1
-    }
-
-    turn.chosen = u16(passed.count_ones())
-    var id = id_of(guess)
-    if Int(passed) + 1 != guessed {
-      // This has to stay a branch, or every turn would wait for its choice.
-      id = listed[..count][Int(turn.chosen)]
-    }
-
-    proof if Int(passed) + 1 == guessed { right_guess(front, back, ids, guess, guessed, passed) }
-    prove turn.chosen < count and id == ids[Int(turn.chosen)]
+    // Choose a move.
+    (chosen, id) = list.choose(listed[..count], policy, draws, index, edit @running_totals)
     proof listed_move(@sheet, dots, allowed, played, ids, id)
 
+    // Play it on the bitboards, and select the moves that are legal after it.
     was_allowed = @allowed[Int(id) >> 6]
     dot = @draw_line(id) else return (index, count)
     (straight, diagonal) = @add_dot(table, dot)
+    next = list.select_next(id, dot, straight, diagonal, limits)
+    proof next_list(@sheet, id, dot, dots, allowed, @dots, @allowed, ids, list, next)
 
-    // The next turn waits for its guess, so that comes before the list.
-    front_mask = survivors(front, id, dot, limits)
-    var heaviest = rows.larger([0; 16], front, front_mask), back_mask: u16 = 0
-    if count > 16 {
-      back_mask = survivors(back, id, dot, limits)
-      heaviest = rows.larger(heaviest, back, back_mask)
+    // Move on to the next list. If that doesn't fit, the plain loop has to play this turn.
+    kept = list.advance(next, edit listed) else {
+      @take_back(id, dot, was_allowed, proof_only(dots), proof_only(allowed))
+      return (index, count)
     }
 
-    heaviest = rows.larger(heaviest, straight.row, straight.lanes)
-    guess = rows.largest(rows.larger(heaviest, diagonal.row, diagonal.lanes))
-
-    kept = Selection { row: front, lanes: front_mask }
-    later = Selection { row: back, lanes: back_mask }
-
-    // The four selections make up the next list, and the guess is one of its keys.
-    spec next = kept.keys() + later.keys() + straight.keys() + diagonal.keys()
-    proof {
-      rows_select_survivors(kept, later, ids, id, dot, @sheet)
-      next_list(
-        @sheet, id, dot, dots, allowed, @dots, @allowed, ids, kept, later, straight, diagonal,
-      )
-      selection_has_a_key(kept)
-      selection_has_a_key(later)
-      selection_has_a_key(straight)
-      selection_has_a_key(diagonal)
-      prove next.size == 0 or guess != 0
-    }
-
-    opened_count = straight.count() + diagonal.count()
-    var next_count = kept.count() + opened_count
-    if count <= 16 and next_count <= 16 {
-      front = rows.merge(kept, straight, diagonal)
-      turn.kept = front_mask
-    } else {
-      if later.count() + opened_count > 16 {
-        spec added = @dots
-        @remove_dot(dot)
-        @allowed[Int(id) >> 6] = was_allowed
-        proof removing_undoes_adding(dots, added, @dots, dot)
-        prove @allowed == allowed
-        return (index, count)
-      }
-
-      next_count += later.count()
-      (front, back) = rows.prepend(kept, rows.merge(later, straight, diagonal))
-      rows.store_ids(back, edit listed[count + 16..count + 32])
-      turn.kept = u32(front_mask) | (u32(back_mask) << 16)
-    }
-
-    prove next_count == next.size
-      and rows.holds(front, next, 0)
-      and (next.size <= 16 or rows.holds(back, next, 16))
-    rows.store_ids(front, edit listed[count..count + 16])
-    prove listed[..count] == ids and listed[count..count + next_count] == ids_of(next)
+    // Record the turn.
     start += count
-    turn.end = u32(start)
-    count = next_count
+    turn = Turn { end: u32(start), chosen, kept }
 
-    // The turn is one that the rules allow, and the list after it is the one from scratch.
     spec move = @sheet.move(id, first_gap(dots, id))
-    proof {
-      prove options[start..start + count] == ids_of(next)
-        and options[end_of(recorded)..start] == ids
-      rows_mirror_keys(front, back, next)
-      sheets.play_keeps_picture(
-        @sheet,
-        played,
-        id,
-        first_gap(dots, id),
-        dots,
-        allowed,
-        @dots,
-        @allowed,
-      )
-      sheets.lists_agree(@sheet, @dots, @allowed, played + [move], ids_of(next))
-      playout.later_options_are_free(@sheet, options_before, options, recorded, played)
-      playout.one_more_turn(@sheet, options, recorded, played, turn, played + [move])
-    }
-
+    proof turn_is_recorded(
+      self, dots, allowed, options_before, options, recorded, played, turn, id, list.count,
+    )
     played = proof_only(played + [move])
     spec recorded = recorded + [turn]
     prove recorded == earlier + turns[..index + 1]
-    if count == 0 { return (index + 1, 0) }
+    if list.count == 0 { return (index + 1, 0) }
   }
 
-  (turns.size, count)
+  (turns.size, list.count)
+}
+
+// The legal moves, as two rows of keys. The heaviest is the guess at which will be chosen.
+data MoveList { front: Row, back: Row, count: Int, guess: Key }
+
+// The next list, before it's packed: what's left of each row, and then the lines that were opened.
+data NextList {
+  kept: Selection,
+  later: Selection,
+  straight: Selection,
+  diagonal: Selection,
+  guess: Key,
+}
+
+inline fn load_list(table: KeyTable, options: [LineId], first: Size, count: Size) -> MoveList {
+  proved require has_every_key(table), 0 < count <= max_options
+  claim result.count == count
+    and first + count <= options.size
+    and result.stands_for(options[first..first + count])
+
+  lanes = (u64(1) << count) - 1
+  front = load_keys(table, options[first..first + 16], lanes)
+  back = load_keys(table, options[first + 16..first + 32], lanes >> 16)
+  prove every k in 0..16 {
+    has_bit(lanes, k) == (k < count) and has_bit(lanes >> 16, k) == (16 + k < count)
+  } by bits
+
+  proof first_rows(table, options[first..first + count], front, back)
+  MoveList { front, back, count, guess: rows.largest(rows.larger(front, back, 0xffff)) }
+}
+
+// Returns the place of the move that a draw picks, and that move. The keys' rough weights nearly
+// always settle it, and otherwise the exact ones do.
+inline fn MoveList.choose(
+  self,
+  ids: [LineId],
+  policy: Policy,
+  draws: Draws,
+  draw_index: Size,
+  edit running_totals: [F64; max_options],
+) -> (u16, LineId) {
+  proved require @stands_for(ids), has_no_repeats(ids), @count > 0
+  claim result.0 < ids.size and result.1 == ids[Int(result.0)]
+
+  bounds = draws.peek_bounds(draw_index)
+  var guessed = rows.lanes_with(@front, @guess), estimate: u32? = none
+  if @count <= 16 {
+    estimate = rows.passed_over(@front, bounds)
+  } else {
+    estimate = rows.passed_over_in_two(@front, @back, bounds)
+    guessed |= rows.lanes_with(@back, @guess) << 16
+  }
+
+  passed = estimate else {
+    (u32(1) << policy.choose(ids, draws.peek(draw_index), edit running_totals)) - 1
+  }
+
+  chosen = u16(passed.count_ones())
+  var id = id_of(@guess)
+  if Int(passed) + 1 != guessed {
+    // This has to stay a branch, or every turn would wait for its choice.
+    id = ids[Int(chosen)]
+  }
+
+  proof if Int(passed) + 1 == guessed { right_guess(@front, @back, ids, @guess, guessed, passed) }
+  (chosen, id)
+}
+
+// Selects the moves that survive the played one. The next turn waits for its guess, so that's
+// worked out here, before the list is packed.
+inline fn MoveList.select_next(
+  self,
+  played: LineId,
+  dot: Crossing,
+  straight: Selection,
+  diagonal: Selection,
+  limits: Limits,
+) -> NextList {
+  proved require dot.is_at(dot.x(), dot.y())
+    and Int(played) % 64 + limits.sheet.puzzle.line_length <= 64
+  claim result.straight == straight and result.diagonal == diagonal
+  claim result.follows(self, played, dot, limits.sheet)
+
+  kept = Selection { row: @front, lanes: survivors(@front, played, dot, limits) }
+  var heaviest = rows.larger([0; 16], @front, kept.lanes), back_lanes: u16 = 0
+  if @count > 16 {
+    back_lanes = survivors(@back, played, dot, limits)
+    heaviest = rows.larger(heaviest, @back, back_lanes)
+  }
+
+  heaviest = rows.larger(heaviest, straight.row, straight.lanes)
+  guess = rows.largest(rows.larger(heaviest, diagonal.row, diagonal.lanes))
+  NextList { kept, later: Selection { row: @back, lanes: back_lanes }, straight, diagonal, guess }
+}
+
+// Packs the next list into the rows, and writes it after this one in `listed`. Returns a bit for
+// each move that was kept. If the next list doesn't fit, this changes nothing, and returns none.
+inline fn MoveList.advance(edit self, next: NextList, edit listed: [LineId]) -> u32? {
+  spec count = old @count
+  proved require 0 < @count <= max_options, listed.size == 2 * max_options
+  proved require next.is_sound(), @count > 16 or next.later.lanes == 0
+  claim listed[..count] == (old listed)[..count]
+  claim if result is not none {
+    0 <= @count <= max_options
+      and @stands_for(ids_of(next.keys()))
+      and listed[count..count + @count] == ids_of(next.keys())
+  } else {
+    listed == old listed
+  }
+
+  opened_count = next.straight.count() + next.diagonal.count()
+  var next_count = next.kept.count() + opened_count, kept: u32 = next.kept.lanes
+  if @count <= 16 and next_count <= 16 {
+    @front = rows.merge(next.kept, next.straight, next.diagonal)
+  } else {
+    if next.later.count() + opened_count > 16 { return none }
+
+    next_count += next.later.count()
+    (@front, @back) = rows.prepend(next.kept, rows.merge(next.later, next.straight, next.diagonal))
+    rows.store_ids(@back, edit listed[@count + 16..@count + 32])
+    kept |= u32(next.later.lanes) << 16
+  }
+
+  proof rows_mirror_keys(@front, @back, next.keys())
+  rows.store_ids(@front, edit listed[@count..@count + 16])
+  (@count, @guess) = (next_count, next.guess)
+  kept
 }
 
 inline fn load_keys(table: KeyTable, ids: [LineId], selected: u64) -> Row {
@@ -410,6 +447,30 @@ inline fn Sprinter.add_to_track(edit self, dot: Crossing, direction: Int) -> u64
   proof window_finds_opened(@one_short[Int(window)], dots, @allowed[track], first, length)
   @dots[track] = dots | (u64(1 << reach) <<% first)
   u64(@one_short[Int(window)]) & (@allowed[track] >> first)
+}
+
+// Undoes `draw_line` and `add_dot`. For the proof, `dots` and `allowed` are the bitboards before
+// them.
+inline fn Sprinter.take_back(
+  edit self,
+  id: LineId,
+  dot: Crossing,
+  was_allowed: u64,
+  dots: ProofOnly<Words>,
+  allowed: ProofOnly<Words>,
+) {
+  proved require dot.is_at(dot.x(), dot.y()),
+    is_blank_at(dots, dot.x(), dot.y()),
+    adds_dot(dots, @dots, dot.x(), dot.y())
+  proved require every track in 0..track_count {
+    allowed[track] == if track == Int(id) / 64 { was_allowed } else { @allowed[track] }
+  }
+
+  claim @dots == dots and @allowed == allowed and identical(@sheet, old @sheet)
+
+  @remove_dot(dot)
+  @allowed[Int(id) >> 6] = was_allowed
+  proof removing_undoes_adding(dots, old @dots, @dots, dot)
 }
 
 inline fn Sprinter.remove_dot(edit self, dot: Crossing) {

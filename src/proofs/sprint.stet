@@ -158,6 +158,10 @@ spec fn mirrors(row: Row, ids: [LineId], from: Int) -> Bool {
   }
 }
 
+spec fn MoveList.stands_for(self, ids: [LineId]) -> Bool {
+  @count == ids.size and mirror(@front, @back, ids) and (@count == 0 or @guess != 0)
+}
+
 proof fn first_rows(table: KeyTable, ids: [LineId], front: Row, back: Row) {
   require has_every_key(table), 0 < ids.size <= max_options
   require every k in 0..16 {
@@ -279,6 +283,43 @@ proof fn turn_changes_line(
   }
 }
 
+spec fn NextList.keys(self) -> [Key] {
+  @kept.keys() + @later.keys() + @straight.keys() + @diagonal.keys()
+}
+
+// Whether no key is missing, and there's a guess unless the list is empty.
+spec fn NextList.is_sound(self) -> Bool {
+  not @keys().has(0) and (@keys().size == 0 or @guess != 0)
+}
+
+// Whether this selects the list's survivors, and its guess is as heavy as any key that it selects.
+spec fn NextList.follows(
+  self,
+  list: MoveList,
+  played: LineId,
+  dot: Crossing,
+  sheet: Sheet,
+) -> Bool {
+  @kept.row == list.front
+    and @later.row == list.back
+    and selects_survivors(@kept, played, dot, sheet)
+    and (if list.count > 16 {
+      selects_survivors(@later, played, dot, sheet)
+    } else {
+      @later.lanes == 0
+    })
+    and is_at_most(@kept, @guess)
+    and is_at_most(@later, @guess)
+    and is_at_most(@straight, @guess)
+    and is_at_most(@diagonal, @guess)
+}
+
+spec fn is_at_most(part: Selection, limit: Key) -> Bool {
+  every k in 0..16 {
+    if has_bit(part.lanes, k) { part.row[k] <= limit }
+  }
+}
+
 // The survivors and the opened lines make up the next list.
 proof fn next_list(
   sheet: Sheet,
@@ -289,23 +330,22 @@ proof fn next_list(
   next_dots: Words,
   next_allowed: Words,
   ids: [LineId],
-  kept: Selection,
-  later: Selection,
-  straight: Selection,
-  diagonal: Selection,
+  list: MoveList,
+  next: NextList,
 ) {
   spec length = sheet.puzzle.line_length
-  spec next = kept.keys() + later.keys() + straight.keys() + diagonal.keys()
+  spec (kept, later, straight, diagonal) = (next.kept, next.later, next.straight, next.diagonal)
 
   require is_turn(sheet, id, dot, dots, allowed, next_dots, next_allowed),
     lists_open(ids, dots, allowed, length)
-  require select_survivors(kept, later, ids, id, dot, sheet)
+  require every listed in ids { Int(listed) % 64 + length <= 64 }
+  require list.stands_for(ids), next.follows(list, id, dot, sheet)
   require selects_opened(straight, 0, dot, next_dots, next_allowed, length)
   require selects_opened(diagonal, 2, dot, next_dots, next_allowed, length)
 
-  claim not next.has(0) and lists_open(ids_of(next), next_dots, next_allowed, length)
-  claim straight.is_distinct() and diagonal.is_distinct()
+  claim next.is_sound() and lists_open(ids_of(next.keys()), next_dots, next_allowed, length)
 
+  rows_select_survivors(kept, later, ids, id, dot, sheet)
   prove every other: LineId {
     is_open(next_dots, next_allowed, length, other)
       == (kept.has(other) or later.has(other) or straight.has(other) or diagonal.has(other))
@@ -314,6 +354,10 @@ proof fn next_list(
   }
 
   join_selections(kept, later, straight, diagonal)
+  selection_has_a_key(kept)
+  selection_has_a_key(later)
+  selection_has_a_key(straight)
+  selection_has_a_key(diagonal)
 }
 
 proof fn join_selections(a: Selection, b: Selection, c: Selection, d: Selection) {
@@ -369,6 +413,48 @@ proof fn listed_move(
   sheets.allowed_lines_fit(sheet, dots, allowed, played)
   bitboards.first_gap(dots[Int(id) / 64], Int(id) % 64, length)
   sheets.gap_is_blank(sheet, dots, allowed, played, Int(id) / 64, gap)
+}
+
+// The turn is one that the rules allow, and the list after it is the one from scratch.
+proof fn turn_is_recorded(
+  after: Sprinter,
+  dots: Words,
+  allowed: Words,
+  options_before: [LineId],
+  options: [LineId],
+  recorded: [Turn],
+  played: [Move],
+  turn: Turn,
+  id: LineId,
+  next_count: Size,
+) {
+  spec sheet = after.sheet
+  spec (start, gap) = (end_of(recorded), first_gap(dots, id))
+  spec (length, next_played) = (sheet.puzzle.line_length, played + [sheet.move(id, gap)])
+
+  require records(sheet, options_before, recorded, played), sheet.shows(dots, allowed, played)
+  require start + turn.chosen < turn.end, turn.end + next_count <= options.size
+  require every at in 0..start { options[at] == options_before[at] }
+  require sheet.lists(options[start..turn.end], played), options[start + turn.chosen] == id
+  require gap < 64,
+    has_line(allowed, id),
+    bitboards.is_only_gap(dots[Int(id) / 64], Int(id) % 64, length, gap)
+  require adds_dot(dots, after.dots, x_at(Int(id) / 64, gap), y_at(Int(id) / 64, gap)),
+    bars_clashes(allowed, after.allowed, id, sheet.clash_distance())
+  require lists_open(options[turn.end..turn.end + next_count], after.dots, after.allowed, length)
+
+  claim after.is_up_to_date(options, recorded + [turn], next_played, next_count)
+
+  sheets.play_keeps_picture(sheet, played, id, gap, dots, allowed, after.dots, after.allowed)
+  sheets.lists_agree(
+    sheet,
+    after.dots,
+    after.allowed,
+    next_played,
+    options[turn.end..turn.end + next_count],
+  )
+  playout.later_options_are_free(sheet, options_before, options, recorded, played)
+  playout.one_more_turn(sheet, options, recorded, played, turn, next_played)
 }
 
 proof fn removing_undoes_adding(dots: Words, added: Words, removed: Words, dot: Crossing) {

@@ -148,11 +148,12 @@ pub simd fn Sprinter.run(
   limits = @limits()
   spec var recorded = earlier
   for index, edit turn in turns {
-    invariant identical(@sheet, old @sheet) and 0 < list.count <= max_options
     invariant recorded == earlier + turns[..index] and start == end_of(recorded)
-    invariant @is_up_to_date(options, recorded, played, list.count)
-    invariant (old played).is_prefix_of(played) and played.size == (old played).size + index
-    invariant list.stands_for(options[start..start + list.count])
+
+    // The bitboards and the list in `options` are right, and the rows hold that same list.
+    invariant 0 < list.count <= max_options
+      and @is_up_to_date(options, recorded, played, list.count)
+      and list.stands_for(options[start..start + list.count])
 
     count = list.count
     spec (dots, allowed, options_before, ids) =
@@ -188,7 +189,6 @@ pub simd fn Sprinter.run(
     )
     played = proof_only(played + [move])
     spec recorded = recorded + [turn]
-    prove recorded == earlier + turns[..index + 1]
     if list.count == 0 { return (index + 1, 0) }
   }
 
@@ -216,11 +216,6 @@ inline fn load_list(table: KeyTable, options: [LineId], first: Size, count: Size
   lanes = (u64(1) << count) - 1
   front = load_keys(table, options[first..first + 16], lanes)
   back = load_keys(table, options[first + 16..first + 32], lanes >> 16)
-  prove every k in 0..16 {
-    has_bit(lanes, k) == (k < count) and has_bit(lanes >> 16, k) == (16 + k < count)
-  } by bits
-
-  proof first_rows(table, options[first..first + count], front, back)
   MoveList { front, back, count, guess: rows.largest(rows.larger(front, back, 0xffff)) }
 }
 

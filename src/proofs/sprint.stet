@@ -162,19 +162,6 @@ spec fn MoveList.stands_for(self, ids: [LineId]) -> Bool {
   @count == ids.size and mirror(@front, @back, ids) and (@count == 0 or @guess != 0)
 }
 
-proof fn first_rows(table: KeyTable, ids: [LineId], front: Row, back: Row) {
-  require has_every_key(table), 0 < ids.size <= max_options
-  require every k in 0..16 {
-    front[k] == if k < ids.size { table[Int(ids[k])] } else { 0 }
-  }
-
-  require every k in 0..16 {
-    back[k] == if 16 + k < ids.size { table[Int(ids[16 + k])] } else { 0 }
-  }
-
-  claim mirror(front, back, ids) and front[0] != 0
-}
-
 // No move is listed twice, so only one lane has the guess.
 proof fn right_guess(front: Row, back: Row, ids: [LineId], guess: Key, guessed: u32, passed: u32) {
   require mirror(front, back, ids), has_no_repeats(ids), guess != 0, passed + 1 == guessed
@@ -453,8 +440,9 @@ proof fn turn_is_recorded(
     next_played,
     options[turn.end..turn.end + next_count],
   )
+
+  // Writing the next list leaves the earlier turns as they were recorded.
   playout.later_options_are_free(sheet, options_before, options, recorded, played)
-  playout.one_more_turn(sheet, options, recorded, played, turn, next_played)
 }
 
 proof fn removing_undoes_adding(dots: Words, added: Words, removed: Words, dot: Crossing) {

@@ -174,60 +174,46 @@ fn words_of(line: [u8]) -> List<[u8]>? {
   line.cut('#').0.words().list()
 }
 
-// A move's points as they're written. Their numbers may be too large for an Int.
-data WrittenMove { dot: WrittenPoint, one_end: WrittenPoint, other_end: WrittenPoint }
+// The places in a move where its numbers go, whatever is written there.
+data WrittenMove { number: [u8]?, points: [WrittenPoint; 3] }
 data WrittenPoint { x: [u8], y: [u8] }
 
-// This alone says what form a move has. If `number` is given, the move can't state another one.
-fn split_move(words: [[u8]], number: Int?) -> WrittenMove {
-  label = words[0].strip_suffix(".")
+// This alone says what form a move has. Its callers differ only in what they ask of the numbers.
+inline fn split_move(words: [[u8]]) -> WrittenMove? {
+  number = words[0].strip_suffix(".")
   [dot, "on", one_end, "to", other_end] =
-    words[if label is none { 0 } else { 1 }..] else fail Problem.malformed
-  if label is some(digits) {
-    if not is_number(digits) { fail Problem.malformed }
-    if number is some(actual) {
-      stated = read_number(digits)
-      if stated != actual { fail Problem.wrong_number(stated, actual) }
-    }
-  }
-
-  WrittenMove {
-    dot: split_point(dot),
-    one_end: split_point(one_end),
-    other_end: split_point(other_end),
-  }
+    words[if number is none { 0 } else { 1 }..] else return none
+  WrittenMove { number, points: [split_point(dot), split_point(one_end), split_point(other_end)] }
 }
 
+// Without a comma, y is empty, and so isn't a number.
 fn split_point(word: [u8]) -> WrittenPoint {
   claim every point: Point {
     if word == point_text(point.x, point.y) {
-      succeeds and parsed_int(result.x) == point.x and parsed_int(result.y) == point.y
+      parsed_int(result.x) == point.x and parsed_int(result.y) == point.y
     }
   }
 
-  (x, some(y)) = word.cut(',') else fail Problem.malformed
-  if not is_number(x) or not is_number(y) { fail Problem.malformed }
-  WrittenPoint { x, y }
+  (x, y) = word.cut(',')
+  WrittenPoint { x, y: y else word[..0] }
 }
 
-// This takes what `to_int` does, and also numbers that are too large for it.
-fn is_number(word: [u8]) -> Bool {
-  claim result == (parsed_int(word) is not none)
-
-  digits = word.strip_prefix("-") else word.strip_prefix("+") else word
-  not digits.is_empty() and digits.all(byte => byte.is_digit())
-}
-
-// Besides a move's form, this needs the right number, points that fit in Ints, and a straight line.
+// To be played, a move needs the right number, numbers that fit in Ints, and a straight line.
 fn read_move(words: [[u8]], number: Int, line_length: LineLength) -> Move {
   claim every move: Move {
     if words == move_words(number, move, line_length) { succeeds and result == move }
   }
 
-  written = split_move(words, number)
+  written = split_move(words) else fail Problem.malformed
+  if written.number is some(digits) {
+    stated = read_number(digits)
+    if stated != number { fail Problem.wrong_number(stated, number) }
+  }
+
+  [dot, one_end, other_end] = written.points
   Move {
-    dot: read_point(written.dot),
-    line: line_between(read_point(written.one_end), read_point(written.other_end), line_length),
+    dot: read_point(dot),
+    line: line_between(read_point(one_end), read_point(other_end), line_length),
   }
 }
 
@@ -290,6 +276,15 @@ fn is_list_line(line: [u8]) -> Bool {
 
   words = words_of(line) else return false
   if words.is_empty() { return true }
-  _ = split_move(words, number: none) catch _ { return false }
-  true
+  written = split_move(words) else return false
+  if written.number is some(digits) and not is_number(digits) { return false }
+  written.points.all(point => is_number(point.x) and is_number(point.y))
+}
+
+// This takes what `to_int` does, and also numbers that are too large for it.
+fn is_number(word: [u8]) -> Bool {
+  claim result == (parsed_int(word) is not none)
+
+  digits = word.strip_prefix("-") else word.strip_prefix("+") else word
+  not digits.is_empty() and digits.all(byte => byte.is_digit())
 }
